@@ -1,0 +1,100 @@
+// Exact fractions of any size, which are never negative.
+import big { Nat }
+import system
+
+// It needn't be in lowest terms, since reducing a long fraction is slow. So use `compare`, not
+// `==`.
+pub data Fraction { numerator: Nat, denominator: Nat } where not denominator.is_zero()
+
+pub fn nat(count: Size) -> Nat { Nat.from_u64(u64(count)) }
+
+pub fn Fraction.whole(count: Size) -> Fraction {
+  Fraction { numerator: nat(count), denominator: nat(1) }
+}
+
+// Reads a number such as 3, 0.25, 1/4 or 12.5%, and puts it in lowest terms.
+pub fn Fraction.parse(text: Str) -> Fraction? {
+  (number, unit) = if text.strip_suffix("%") is some(percent) { (percent, 100) } else { (text, 1) }
+  (above, below) = number.cut('/')
+  decimal = try parse_decimal(above)
+  denominator = decimal.denominator.mul(try parse_digits(below else "1")).mul(nat(unit))
+  if denominator.is_zero() { return none }
+  Fraction { numerator: decimal.numerator, denominator }.in_lowest_terms()
+}
+
+fn parse_decimal(text: Str) -> Fraction? {
+  (whole, after_point) = text.cut('.')
+  places = after_point else ""
+  Fraction { numerator: try parse_digits(whole + places), denominator: nat(10).pow(places.size) }
+}
+
+fn parse_digits(text: Str) -> Nat? { Nat.parse_decimal(text, system.no_limit) }
+
+pub fn Fraction.in_lowest_terms(self) -> Fraction {
+  common = @numerator.gcd(@denominator)
+  Fraction { numerator: quotient(@numerator, common), denominator: quotient(@denominator, common) }
+}
+
+fn quotient(dividend: Nat, divisor: Nat) -> Nat {
+  (dividend.div_rem(divisor) else panic("no divisor here is zero")).quotient
+}
+
+pub fn Fraction.is_zero(self) -> Bool { @numerator.is_zero() }
+
+pub spec fn is_less(a: Fraction, b: Fraction) -> Bool {
+  a.numerator.value() * b.denominator.value() < b.numerator.value() * a.denominator.value()
+}
+
+// Returns -1, 0 or 1 as this is less than, equal to or greater than `other`.
+pub fn Fraction.compare(self, other: Fraction) -> Int {
+  claim (result < 0) == is_less(self, other)
+  claim (result > 0) == is_less(other, self)
+
+  @numerator.mul(other.denominator).compare(other.numerator.mul(@denominator))
+}
+
+pub fn Fraction.add(self, other: Fraction) -> Fraction {
+  // Along a route, each stop's denominator is a multiple of the one before it. Without this
+  // shortcut, a route's total would be as long as all of them together.
+  if other.denominator.div_rem(@denominator) is some(ratio) and ratio.remainder.is_zero() {
+    numerator = @numerator.mul(ratio.quotient).add(other.numerator)
+    return Fraction { numerator, denominator: other.denominator }
+  }
+
+  Fraction {
+    numerator: @numerator.mul(other.denominator).add(other.numerator.mul(@denominator)),
+    denominator: @denominator.mul(other.denominator),
+  }
+}
+
+// Returns none if `other` is larger.
+pub fn Fraction.checked_sub(self, other: Fraction) -> Fraction? {
+  Fraction {
+    numerator: try @numerator.mul(other.denominator).checked_sub(other.numerator.mul(@denominator)),
+    denominator: @denominator.mul(other.denominator),
+  }
+}
+
+pub fn sum(fractions: [Fraction]) -> Fraction {
+  var total = Fraction.whole(0)
+  for fraction in fractions { total = total.add(fraction) }
+  total
+}
+
+// Writes it in lowest terms, as in 7/4 or 2.
+pub fn Fraction.exact(self) -> Text {
+  reduced = @in_lowest_terms()
+  if reduced.denominator == nat(1) { return reduced.numerator.decimal() }
+  "{reduced.numerator.decimal()}/{reduced.denominator.decimal()}"
+}
+
+// Writes it with this many decimal places. A half is rounded up.
+pub fn Fraction.to_fixed(self, places: Size) -> Text {
+  require places >= 1
+
+  doubled = @numerator.mul(nat(10).pow(places)).shl(1)
+  rounded = quotient(doubled.add(@denominator), @denominator.shl(1))
+  digits = rounded.decimal().pad_start(places + 1, '0')
+  point = digits.size - places
+  "{digits[..point]}.{digits[point..]}"
+}
