@@ -75,6 +75,10 @@ pub fn Fraction.checked_sub(self, other: Fraction) -> Fraction? {
   }
 }
 
+pub fn Fraction.times(self, factor: Nat) -> Fraction {
+  Fraction { numerator: @numerator.mul(factor), denominator: @denominator }
+}
+
 pub fn sum(fractions: [Fraction]) -> Fraction {
   var total = Fraction.whole(0)
   for fraction in fractions { total = total.add(fraction) }

@@ -1,0 +1,91 @@
+const sample = """
+  # The last bus
+  capacity 40
+  relief 12
+
+  stop Café #2 | off 12.5% | waiting 0:1/6 3:0.5 9:1/3
+  """
+
+fn queues_of(odds: Str) -> List<(Int, Text)> {
+  route = parse("capacity 4\nstop A | off 0 | waiting {odds}")
+  route.stops[0].queues.map(queue => (Int(queue.people), queue.odds.decimal()))
+}
+
+fn complaint(text: Str) -> Text {
+  _ = parse(text) catch mistake { return mistake.message() }
+  "accepted"
+}
+
+test "a route is read with its odds as whole numbers" {
+  route = parse(sample)
+  expect route.capacity == Load { main: 40, relief: 12 }
+  expect route.stops.map(stop => stop.name) == ["Café #2"]
+  expect route.stops[0].rider == RiderOdds { gets_off: nat(1), stays_on: nat(7) }
+  expect queues_of("0:1/6 3:0.5 9:1/3") == [(0, "1"), (3, "3"), (9, "2")]
+}
+
+test "a file from Windows, or one spaced by tabs, reads the same" {
+  expect parse("\u{FEFF}" + sample.replace("\n", "\r\n")) == parse(sample)
+  expect parse(sample.replace("stop ", "\tstop\t").replace(" | off ", "|off\t")) == parse(sample)
+}
+
+test "whole odds are relative, in any order, and may repeat a number" {
+  expect queues_of("8:3 2 2") == [(8, "3"), (2, "1"), (2, "1")]
+}
+
+test "a queue that never happens is dropped" { expect queues_of("1:100% 99:0") == [(1, "1")] }
+
+test "the relief bus is half the size, rounded down, unless it's given" {
+  expect parse("capacity 9\nstop A | off 0 | waiting 1").capacity.relief == 4
+  expect parse("capacity 1\nstop A | off 0 | waiting 1").capacity.relief == 0
+}
+
+test "a mistake in a line is refused, with that line's number" {
+  mistakes: List<(Str, Problem)> = [
+    ("halt A", :unknown_line("halt")),
+    ("capacity", :not_a_count("")),
+    ("capacity 0", :zero_capacity),
+    ("capacity 4 0", :not_a_count("4 0")),
+    ("relief -1", :not_a_count("-1")),
+    ("relief 99999999999999999999", :count_too_large("99999999999999999999")),
+    ("stop A | waiting 1", :not_a_stop),
+    ("stop | off 0 | waiting 1", :not_a_stop),
+    ("stop A | waiting 1 | off 0", :not_a_stop),
+    ("stop A | off 0 | 1 2", :not_a_stop),
+    ("stop A | off 25 | waiting 1", :not_a_chance("25")),
+    ("stop A | off 1/0 | waiting 1", :not_a_chance("1/0")),
+    ("stop A | off 0 | waiting", :no_queues),
+    ("stop A | off 0 | waiting 3:0", :no_queues),
+    ("stop A | off 0 | waiting 1.5", :not_a_count("1.5")),
+    ("stop A | off 0 | waiting 3:", :not_odds("3:")),
+  ]
+
+  for (line, problem) in mistakes {
+    expect complaint("# A comment\n\n{line}") == Mistake { problem, line_number: 3 }.message()
+  }
+}
+
+test "chances have to add up to exactly 1" {
+  expect complaint("stop A | off 0 | waiting 1:33% 2:33% 3:33%")
+    == "line 1: the chances after \"waiting\" add up to 99/100, and not to 1"
+  expect queues_of(each("1:100% 2:100%", "1:50% 2:50", "1:50% 2:50% 3")) fails Mistake {
+    problem: :wrong_total(_),
+    ..,
+  }
+}
+
+test "a route needs one capacity, a smaller relief bus and a stop" {
+  expect complaint("") == "the route needs a line such as \"capacity 40\""
+  expect complaint("capacity 4") == "the route has no stops"
+  expect complaint("capacity 4\ncapacity 4") == "line 2: there's already a capacity line"
+  expect complaint("relief 1\nrelief 2") == "line 2: there's already a relief line"
+  expect complaint("relief 4\ncapacity 4\nstop A | off 0 | waiting 1")
+    == "line 1: the relief bus has to be smaller than the night bus"
+}
+
+test "a damaged file is read or refused, and never panics" (position: u16, new_byte: u8?) {
+  var damaged = copy sample.bytes
+  index = Int(position) % damaged.size
+  if new_byte is some(byte) { damaged[index] = byte } else { damaged.truncate(index) }
+  expect not complaint(damaged.utf8_lossy()).is_empty()
+}
