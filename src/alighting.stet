@@ -1,0 +1,84 @@
+// Riders getting off at a stop. Each one decides alone, with the same odds on either bus.
+import big { Nat, power }
+import ./boarding { Load }
+import ./fraction { nat }
+import ./grid { Grid, row_total, rows_total }
+import ./route { RiderOdds }
+
+// Nothing here divides. Instead, a grid's numbers all grow by this factor, which is the number of
+// equally likely ways that the riders of the fullest buses could decide.
+pub fn scale(fullest: Load, rider: RiderOdds) -> Nat {
+  claim result.value() == ways(rider, fullest.relief) * ways(rider, fullest.main)
+
+  rider.total().pow(fullest.relief).mul(rider.total().pow(fullest.main))
+}
+
+pub spec fn ways(rider: RiderOdds, riders: Int) -> Int {
+  power(rider.gets_off.value() + rider.stays_on.value(), riders)
+}
+
+// Turns the odds of each load on arrival into its odds once riders have got off.
+pub fn odds_after(arriving: Grid, rider: RiderOdds) -> Grid {
+  claim result.fullest == arriving.fullest
+
+  // No chance is lost or made up.
+  claim result.total()
+    == ways(rider, arriving.fullest.relief) * ways(rider, arriving.fullest.main) * arriving.total()
+
+  main_done = rows_after(arriving, rider)
+  rows_after(main_done.transposed(), rider).transposed()
+}
+
+fn rows_after(arriving: Grid, rider: RiderOdds) -> Grid {
+  claim result.fullest == arriving.fullest
+  claim result.total() == ways(rider, arriving.fullest.main) * arriving.total()
+
+  var rows = List<List<Nat>>()
+  for at, row in arriving.rows {
+    invariant rows_total(rows)
+      == ways(rider, arriving.fullest.main) * rows_total(arriving.rows[..at])
+
+    rows.push(row_after(row, rider))
+  }
+
+  Grid { rows, fullest: arriving.fullest }
+}
+
+// Read the row as a polynomial in x, with the odds of n riders beside x^n. Letting riders off puts
+// (gets_off + stays_on * x) in place of x, which this does by Horner's rule. Unlike a table of
+// binomial terms, that mostly multiplies the long numbers by short ones.
+fn row_after(arriving: [Nat], rider: RiderOdds) -> List<Nat> {
+  require arriving.size > 0
+  claim row_total(result) == ways(rider, arriving.size - 1) * row_total(arriving)
+
+  fullest = arriving.size - 1
+  var staying: List<Nat> = [arriving[fullest]], empty_places = nat(1)
+  for load in reverse 0..fullest {
+    invariant empty_places.value() == ways(rider, fullest - load)
+    invariant row_total(staying) == empty_places.value() * row_total(arriving[load..])
+
+    // An empty place is scaled as a rider is, to keep every load over the same denominator.
+    empty_places = empty_places.mul(rider.total())
+    staying = with_one_more(staying, rider)
+    staying[0] = staying[0].add(arriving[load].mul(empty_places))
+  }
+
+  staying
+}
+
+// Given the odds of each number staying on, returns them with one more rider deciding.
+fn with_one_more(staying: [Nat], rider: RiderOdds) -> List<Nat> {
+  claim row_total(result) == (rider.gets_off.value() + rider.stays_on.value()) * row_total(staying)
+
+  var next = List<Nat>(), carried = Nat.zero()
+  for at, odds in staying {
+    invariant row_total(next) + carried.value()
+      == (rider.gets_off.value() + rider.stays_on.value()) * row_total(staying[..at])
+
+    next.push(odds.mul(rider.gets_off).add(carried))
+    carried = odds.mul(rider.stays_on)
+  }
+
+  next.push(carried)
+  next
+}
