@@ -1,13 +1,31 @@
 // What the supervisor knows about the route. All odds are whole numbers, so that the forecast only
 // has to add and multiply.
 import big { Nat }
-import ./boarding { Load }
+import ./boarding { Load, board }
 
 pub data Route { stops: List<Stop>, capacity: Load }
   where stops.size > 0 and capacity.relief < capacity.main
 
+// The capacity wherever the relief bus isn't following.
+pub fn Route.capacity_alone(self) -> Load { Load { main: @capacity.main, relief: 0 } }
+
 pub data Stop { name: Text, rider: RiderOdds, queues: List<Queue> }
   where queues.size > 0 and queues.all(queue => not queue.odds.is_zero())
+
+pub fn Stop.total_odds(self) -> Nat {
+  claim result.value() == odds_total(@queues)
+
+  var total = Nat.zero()
+  for queue in @queues { total = total.add(queue.odds) }
+  total
+}
+
+// The most that each bus could leave with: nobody gets off, and the longest queue is waiting. Grids
+// go by this and not by the capacity, so that places which can't be filled cost no time.
+pub fn Stop.fullest_leaving(self, fullest_arriving: Load, capacity: Load) -> Load {
+  longest = @queues.max_by(queue => queue.people) else panic("a stop has a queue")
+  board(fullest_arriving, capacity, longest.people).load
+}
 
 // The odds that each rider gets off at a stop. A chance of 25% is 1 to 3.
 pub data RiderOdds { gets_off: Nat, stays_on: Nat }
@@ -17,3 +35,10 @@ pub fn RiderOdds.total(self) -> Nat { @gets_off.add(@stays_on) }
 
 // A number of people who may be waiting, and its odds against the stop's other queues.
 pub data Queue { people: Size, odds: Nat }
+
+pub spec fn odds_total(queues: [Queue]) -> Int { queues.sum(queue => queue.odds.value()) }
+
+// Dividing this by `odds_total` gives the expected number waiting.
+pub spec fn people_total(queues: [Queue]) -> Int {
+  queues.sum(queue => queue.people * queue.odds.value())
+}

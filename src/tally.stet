@@ -1,0 +1,60 @@
+// What happens at one stop, added up over a number of equally likely nights. Dividing by that
+// number gives the stop's risk and its averages.
+import big { Nat }
+import ./boarding { Boarding }
+import ./fraction { Fraction, nat }
+
+pub type Tally {
+  pub readonly nights: Nat = Nat.zero(),
+  pub readonly bad_nights: Nat = Nat.zero(),  // those on which someone is left
+  pub readonly waiting: Nat = Nat.zero(),
+  pub readonly boarded: Nat = Nat.zero(),
+  pub readonly left: Nat = Nat.zero(),
+  pub readonly main_load: Nat = Nat.zero(),
+  pub readonly relief_load: Nat = Nat.zero(),
+}
+  // Expected boardings plus expected people left equal expected people waiting.
+  claim @boarded.value() + @left.value() == @waiting.value()
+  // A risk is at most 1, and it's 0 just when nobody is ever left.
+  claim @bad_nights.value() <= @nights.value()
+  claim (@bad_nights.value() == 0) == (@left.value() == 0)
+
+pub fn Tally.empty() -> Tally {
+  claim result.nights.value() == 0 and result.waiting.value() == 0
+
+  Tally {}
+}
+
+pub fn Tally.of_one_night(waiting: Size, boarding: Boarding) -> Tally {
+  proved require boarding.boarded + boarding.left == waiting
+  claim result.nights.value() == 1 and result.waiting.value() == waiting
+
+  Tally {
+    nights: nat(1),
+    bad_nights: nat(if boarding.left > 0 { 1 } else { 0 }),
+    waiting: nat(waiting),
+    boarded: nat(boarding.boarded),
+    left: nat(boarding.left),
+    main_load: nat(boarding.load.main),
+    relief_load: nat(boarding.load.relief),
+  }
+}
+
+// Counts each of the other tally's nights this many times.
+pub fn Tally.add(edit self, other: Tally, times: Nat) {
+  claim @nights.value() == (old @nights).value() + other.nights.value() * times.value()
+  claim @waiting.value() == (old @waiting).value() + other.waiting.value() * times.value()
+
+  @nights = @nights.add(other.nights.mul(times))
+  @bad_nights = @bad_nights.add(other.bad_nights.mul(times))
+  @waiting = @waiting.add(other.waiting.mul(times))
+  @boarded = @boarded.add(other.boarded.mul(times))
+  @left = @left.add(other.left.mul(times))
+  @main_load = @main_load.add(other.main_load.mul(times))
+  @relief_load = @relief_load.add(other.relief_load.mul(times))
+}
+
+// Turns one of the tally's counts into a chance or an average.
+pub fn Tally.per_night(self, count: Nat) -> Fraction {
+  Fraction { numerator: count, denominator: @nights }
+}
