@@ -58,3 +58,6 @@ pub fn Tally.add(edit self, other: Tally, times: Nat) {
 pub fn Tally.per_night(self, count: Nat) -> Fraction {
   Fraction { numerator: count, denominator: @nights }
 }
+
+// The chance that at least one person is left.
+pub fn Tally.risk(self) -> Fraction { @per_night(@bad_nights) }
