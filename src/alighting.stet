@@ -82,3 +82,31 @@ fn with_one_more(staying: [Nat], rider: RiderOdds) -> List<Nat> {
   next.push(carried)
   next
 }
+
+// The same step, seen from before it. Given what each load would cost once riders have got off,
+// returns the average cost of each load on arrival, multiplied by `scale`.
+pub fn costs_before(costs: Grid, rider: RiderOdds) -> Grid {
+  main_done = rows_before(costs, rider)
+  rows_before(main_done.transposed(), rider).transposed()
+}
+
+fn rows_before(costs: Grid, rider: RiderOdds) -> Grid {
+  Grid { rows: costs.rows.map(row => row_before(row, rider)), fullest: costs.fullest }
+}
+
+// In each round, `costs[n]` is the cost if n riders are staying on and `load` others have yet to
+// decide. This is de Casteljau's algorithm.
+fn row_before(take costs: List<Nat>, rider: RiderOdds) -> List<Nat> {
+  fullest = costs.size - 1
+  var arriving = List<Nat>()
+  for load in 0..=fullest {
+    empty_places = fullest - load
+    arriving.push(costs[0].mul(rider.total().pow(empty_places)))
+    for staying in 0..empty_places {
+      costs[staying] =
+        costs[staying].mul(rider.gets_off).add(costs[staying + 1].mul(rider.stays_on))
+    }
+  }
+
+  arriving
+}

@@ -25,3 +25,18 @@ test "nobody gets off at a chance of 0, and everybody at a chance of 1" {
   expect odds_after(arriving, odds(0, 1)) == arriving
   expect odds_after(arriving, odds(1, 0)) == grid_of([[10, 0], [0, 0]])
 }
+
+type Cells = [[u8; 4]; 3]
+
+fn grid_of_cells(cells: Cells) -> Grid { grid_of(cells.map(row => row.map(cell => Size(cell)))) }
+
+test "the average cost is the same from either side of the stop" (
+  odds_cells: Cells,
+  cost_cells: Cells,
+  gets_off: u8,
+) {
+  (arriving, costs) = (grid_of_cells(odds_cells), grid_of_cells(cost_cells))
+  rider = odds(gets_off, 255 - gets_off)
+  expect costs.weighted_sum(odds_after(arriving, rider))
+    == costs_before(costs, rider).weighted_sum(arriving)
+}

@@ -19,6 +19,14 @@ pub fn Grid.zeros(fullest: Load) -> Grid {
   Grid { rows: List.filled(fullest.relief + 1, row), fullest }
 }
 
+pub fn Grid.filled_by(fullest: Load, cell: fn(Load) -> Nat) -> Grid {
+  rows = List.filled_by(fullest.relief + 1, relief => {
+    List.filled_by(fullest.main + 1, main => cell(Load { main, relief }))
+  })
+
+  Grid { rows, fullest }
+}
+
 pub fn Grid.at(self, load: Load) -> read Nat { @rows[load.relief][load.main] }
 
 pub fn Grid.add(edit self, load: Load, amount: Nat) {
@@ -45,4 +53,20 @@ pub fn Grid.transposed(self) -> Grid {
   }
 
   swapped
+}
+
+// Just the loads in which the relief bus is empty.
+pub fn Grid.without_relief(self) -> Grid {
+  Grid { rows: [@rows[0]], fullest: Load { main: @fullest.main, relief: 0 } }
+}
+
+pub fn Grid.weighted_sum(self, weights: Grid) -> Nat {
+  require weights.fullest == @fullest
+
+  var sum = Nat.zero()
+  for relief, row in @rows {
+    for main, cell in row { sum = sum.add(cell.mul(weights.at(Load { main, relief }))) }
+  }
+
+  sum
 }

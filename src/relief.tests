@@ -1,0 +1,54 @@
+import ./model { SmallRoute }
+import ./route_file
+
+fn plan_for(stops: Str) -> Plan { plan(route_file.parse("capacity 4\nrelief 2\n{stops}")) }
+
+test "the relief bus joins at the first crowd, and doesn't run empty before it" {
+  found = plan_for("""
+    stop Depot | off 0 | waiting 1
+    stop Club  | off 0 | waiting 5
+    stop Docks | off 1 | waiting 3 5
+    stop End   | off 1 | waiting 0
+    """)
+  expect found.stranded.map(people => people.exact()) == ["0", "0", "2", "5/2"]
+  expect found.start == 1
+}
+
+test "if its places would only go to different people, it takes the shorter run" {
+  found = plan_for("stop Club | off 0 | waiting 6\nstop Docks | off 0 | waiting 2")
+  expect found.stranded.map(people => people.exact()) == ["2", "2"]
+  expect found.start == 1
+}
+
+test "a gain that's too small for a float still decides the start" {
+  found = plan_for("stop A | off 0 | waiting 5:1 0:1{"0".repeat(40)}\nstop B | off 1 | waiting 9")
+  expect found.start == 0
+}
+
+test "each start strands as many as the model does, and none beats the one chosen" (
+  small: SmallRoute,
+) {
+  found = plan(route_file.parse(small.file()))
+  modeled = List.filled_by(small.stops.size, start => small.stranded(start))
+  expect found.stranded.map(people => people.exact()) == modeled.map(people => people.exact())
+  expect not modeled.any(other => other.is_below(modeled[found.start]))
+}
+
+type Percent = Int where 0 <= it <= 100
+type Crowd = Int where 0 <= it <= 20
+
+// These routes are too long for the model, and their numbers don't fit in an Int.
+test "on a longer route, each start agrees with following both buses from it" (
+  stops: [(Percent, Crowd, Crowd); 6],
+) {
+  lines = stops.map(((off, usual, rare)) => "stop S | off {off}% | waiting {usual}:7 {rare}:2 9:1")
+  route = route_file.parse("capacity 8\nrelief 3\n{lines.join("\n")}")
+  stranded = stranded_by_start(route)
+  alone = forecast.stranded(forecast.follow(route, none))
+  for start, people in stranded {
+    expect people.exact() == forecast.stranded(forecast.follow(route, start)).exact()
+
+    // Sending the relief bus, or sending it sooner, never strands more people.
+    expect people.compare(stranded.get(start + 1) else alone) <= 0
+  }
+}
