@@ -5,7 +5,8 @@ import system
 import ./report
 import ./route_file
 
-// Finds the chance that a night bus leaves someone behind at each stop.
+// Finds the chance that a night bus leaves someone behind at each stop, and
+// where a smaller relief bus should join the route.
 //
 // ROUTE is a file like this one, or - for standard input:
 //

@@ -21,6 +21,23 @@ test "the report, from a file or from standard input" with scenarios {
 
     The risk is highest at stop 1, A: 50.00%.
 
+    Each start for a relief bus with room for 1
+
+    #  Joins at       Stranded  Above the best
+    1  A                 0.063               0  <- here
+    2  B                 0.500           0.438
+       No relief bus     0.625           0.563
+
+    Both buses, with the relief bus from stop 1, A
+
+    #  Stop          Risk  Waiting  Boarded   Left  On the bus  On relief
+    1  A               0%    2.000    2.000      0       1.500      0.500
+    2  B            6.25%    1.000    0.938  0.063       1.625      0.313
+       Whole route           3.000    2.938  0.063
+
+    The relief bus should join at stop 1, A.
+    That cuts the average number stranded from 0.625 to 0.063.
+
     """
   with_tool(() => {
     expect run_command("route") == CommandResult { stdout: expected }

@@ -19,6 +19,8 @@ pub data Plan {
   tallies: List<Tally>,      // the forecast if it joins there
 }
 
+pub fn Plan.fewest(self) -> read Fraction { @stranded[@start] }
+
 pub fn plan(route: Route) -> Plan {
   claim result.stranded.size == route.stops.size
   claim is_last_of_fewest(result.stranded, result.start)

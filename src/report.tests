@@ -26,3 +26,14 @@ test "of two stops with the same risk, the first is named" {
 test "a stop's name can't send commands to the terminal" {
   expect not rounded_report("capacity 2\nstop A\u{1B}[2J | off 0 | waiting 4").contains("\u{1B}")
 }
+
+test "no relief bus is placed if nobody is ever left" {
+  expect rounded_report("capacity 4\nstop A | off 0 | waiting 4")
+    .ends_with("\nNobody is ever left behind, so no relief bus is needed.\n")
+}
+
+test "no relief bus is placed if it has no room" {
+  buses = each("capacity 1", "capacity 4\nrelief 0")
+  expect rounded_report("{buses}\nstop A | off 0 | waiting 5")
+    .ends_with("\nNo relief bus was tried, since its capacity is 0.\n")
+}

@@ -21,6 +21,7 @@ expect_text() {
 printf 'capacity 2\nstop Depot | off 0 | waiting 1 3\n' > route
 expect_exit 0 "$PROGRAM" route
 expect_text out 'The risk is highest at stop 1, Depot: 50.00%.'
+expect_text out 'The relief bus should join at stop 1, Depot.'
 
 echo 'stop Bridge | off 120% | waiting 1' >> route
 expect_exit 1 "$PROGRAM" - < route
