@@ -1,5 +1,6 @@
 // Riders getting off at a stop. Each one decides alone, with the same odds on either bus.
 import big { Nat, power }
+import parallel
 import ./boarding { Load }
 import ./fraction { nat }
 import ./grid { Grid, row_total, rows_total }
@@ -33,15 +34,19 @@ fn rows_after(arriving: Grid, rider: RiderOdds) -> Grid {
   claim result.fullest == arriving.fullest
   claim result.total() == ways(rider, arriving.fullest.main) * arriving.total()
 
-  var rows = List<List<Nat>>()
-  for at, row in arriving.rows {
-    invariant rows_total(rows)
-      == ways(rider, arriving.fullest.main) * rows_total(arriving.rows[..at])
-
-    rows.push(row_after(row, rider))
-  }
-
+  rows = parallel.map(arriving.rows, row => row_after(row, rider))
+  proof rows_scale_together(arriving.rows, rows, ways(rider, arriving.fullest.main))
   Grid { rows, fullest: arriving.fullest }
+}
+
+proof fn rows_scale_together(rows: [List<Nat>], scaled: [List<Nat>], factor: Int) {
+  require scaled.size == rows.size
+  require every at, row in rows { row_total(scaled[at]) == factor * row_total(row) }
+  claim rows_total(scaled) == factor * rows_total(rows)
+
+  if rows.size > 0 {
+    rows_scale_together(rows[..rows.size - 1], scaled[..rows.size - 1], factor)
+  }
 }
 
 // Read the row as a polynomial in x, with the odds of n riders beside x^n. Letting riders off puts
@@ -91,7 +96,7 @@ pub fn costs_before(costs: Grid, rider: RiderOdds) -> Grid {
 }
 
 fn rows_before(costs: Grid, rider: RiderOdds) -> Grid {
-  Grid { rows: costs.rows.map(row => row_before(row, rider)), fullest: costs.fullest }
+  Grid { rows: parallel.map(costs.rows, row => row_before(row, rider)), fullest: costs.fullest }
 }
 
 // In each round, `costs[n]` is the cost if n riders are staying on and `load` others have yet to
