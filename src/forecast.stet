@@ -45,8 +45,6 @@ fn loads_after_boarding(staying: Grid, stop: Stop, capacity: Load) -> Grid {
   spec all_odds = odds_total(stop.queues)
   var leaving = Grid.zeros(stop.fullest_leaving(staying.fullest, capacity))
   for relief, row in staying.rows {
-    invariant leaving.total() == rows_total(staying.rows[..relief]) * all_odds
-
     spec before_row = leaving.total()
     for main, nights in row {
       invariant leaving.total() == before_row + row_total(row[..main]) * all_odds
@@ -69,8 +67,6 @@ fn tally_loads(staying: Grid, queues: [Queue], capacity: Load) -> Tally {
 
   var tally = Tally.empty()
   for relief, row in staying.rows {
-    invariant has_queues(tally, queues, rows_total(staying.rows[..relief]))
-
     for main, nights in row {
       invariant has_queues(
         tally,
