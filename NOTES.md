@@ -17,3 +17,17 @@
 4. Every chance and average is exact, and a risk that's real is never shown as zero.
 5. The relief bus is placed where it leaves the fewest people stranded on average.
 6. A route with a mistake in it is refused, and never guessed at.
+
+## Other rules
+- Each bus is empty when it reaches its first stop, and runs from there to the end of the route.
+- The queues at different stops are independent, and so is each rider's choice to get off. Riders on
+  the relief bus get off with the same chance as those on the night bus.
+- The relief bus picks up only those whom the night bus refused. Nobody arrives or gives up between
+  the two, and nobody who is left walks on to another stop.
+- Figures are rounded only when they're printed, each by itself, with a half going up. So rounded
+  columns may not add up in the last digit. A risk that's just short of certain is `>99.99%`.
+- If stops tie for the highest risk, the first is named.
+- If the night bus alone never leaves anyone, the report says so, and places no relief bus.
+- Only a whole line can be a comment. A stop's name may repeat, and may hold anything but `|`.
+- A number of people can be up to 2^56, and a route has no other limit. One that could really put
+  thousands on a bus may take too long, or run out of memory.
