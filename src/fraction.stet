@@ -1,10 +1,16 @@
 // Exact fractions of any size, which are never negative.
 import big { Nat }
 import system
+import ./ratio { Ratio }
 
 // It needn't be in lowest terms, since reducing a long fraction is slow. So use `compare`, not
 // `==`.
 pub data Fraction { numerator: Nat, denominator: Nat } where not denominator.is_zero()
+
+// The number that it stands for.
+pub spec fn Fraction.value(self) -> Ratio {
+  Ratio { above: @numerator.value(), below: @denominator.value() }
+}
 
 pub fn nat(count: Size) -> Nat { Nat.from_u64(u64(count)) }
 
@@ -41,9 +47,7 @@ fn quotient(dividend: Nat, divisor: Nat) -> Nat {
 
 pub fn Fraction.is_zero(self) -> Bool { @numerator.is_zero() }
 
-pub spec fn is_less(a: Fraction, b: Fraction) -> Bool {
-  a.numerator.value() * b.denominator.value() < b.numerator.value() * a.denominator.value()
-}
+pub spec fn is_less(a: Fraction, b: Fraction) -> Bool { a.value().is_below(b.value()) }
 
 // Returns -1, 0 or 1 as this is less than, equal to or greater than `other`.
 pub fn Fraction.compare(self, other: Fraction) -> Int {
@@ -54,10 +58,12 @@ pub fn Fraction.compare(self, other: Fraction) -> Int {
 }
 
 pub fn Fraction.add(self, other: Fraction) -> Fraction {
+  claim result.value().same_as(@value().plus(other.value()))
+
   // Along a route, each stop's denominator is a multiple of the one before it. Without this
   // shortcut, a route's total would be as long as all of them together.
-  if other.denominator.div_rem(@denominator) is some(ratio) and ratio.remainder.is_zero() {
-    numerator = @numerator.mul(ratio.quotient).add(other.numerator)
+  if other.denominator.div_rem(@denominator) is some(division) and division.remainder.is_zero() {
+    numerator = @numerator.mul(division.quotient).add(other.numerator)
     return Fraction { numerator, denominator: other.denominator }
   }
 
@@ -69,6 +75,9 @@ pub fn Fraction.add(self, other: Fraction) -> Fraction {
 
 // Returns none if `other` is larger.
 pub fn Fraction.checked_sub(self, other: Fraction) -> Fraction? {
+  claim (result is none) == is_less(self, other)
+  claim if result is some(gap) { gap.value().plus(other.value()).same_as(@value()) }
+
   Fraction {
     numerator: try @numerator.mul(other.denominator).checked_sub(other.numerator.mul(@denominator)),
     denominator: @denominator.mul(other.denominator),
@@ -76,12 +85,27 @@ pub fn Fraction.checked_sub(self, other: Fraction) -> Fraction? {
 }
 
 pub fn Fraction.times(self, factor: Nat) -> Fraction {
+  claim result.value() == Ratio { ..@value(), above: @value().above * factor.value() }
+
   Fraction { numerator: @numerator.mul(factor), denominator: @denominator }
 }
 
 pub fn sum(fractions: [Fraction]) -> Fraction {
+  claim result.value().same_as(ratio.total(fractions.map(fraction => fraction.value())))
+
+  spec values = fractions.map(fraction => fraction.value())
   var total = Fraction.whole(0)
-  for fraction in fractions { total = total.add(fraction) }
+  for at, fraction in fractions {
+    invariant total.value().same_as(ratio.total(values[..at]))
+
+    spec before = total.value()
+    total = total.add(fraction)
+    proof {
+      ratio.same_sums(before, values[at], ratio.total(values[..at]), values[at])
+      ratio.same_through(total.value(), before.plus(values[at]), ratio.total(values[..at + 1]))
+    }
+  }
+
   total
 }
 
