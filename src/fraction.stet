@@ -1,5 +1,5 @@
 // Exact fractions of any size, which are never negative.
-import big { Nat }
+import big { Nat, is_rounded_quotient, power }
 import system
 import ./ratio { Ratio }
 
@@ -37,8 +37,22 @@ fn parse_decimal(text: Str) -> Fraction? {
 fn parse_digits(text: Str) -> Nat? { Nat.parse_decimal(text, system.no_limit) }
 
 pub fn Fraction.in_lowest_terms(self) -> Fraction {
+  claim result.value().same_as(@value())
+
   common = @numerator.gcd(@denominator)
-  Fraction { numerator: quotient(@numerator, common), denominator: quotient(@denominator, common) }
+  Fraction {
+    numerator: without_factor(@numerator, common),
+    denominator: without_factor(@denominator, common),
+  }
+}
+
+// The library's `gcd` isn't proved, so this checks that it really found a factor.
+fn without_factor(number: Nat, factor: Nat) -> Nat {
+  claim result.value() * factor.value() == number.value() and factor.value() > 0
+
+  division = number.div_rem(factor) else panic("a common factor isn't zero")
+  if not division.remainder.is_zero() { panic("a common factor leaves no remainder") }
+  division.quotient
 }
 
 fn quotient(dividend: Nat, divisor: Nat) -> Nat {
@@ -111,18 +125,61 @@ pub fn sum(fractions: [Fraction]) -> Fraction {
 
 // Writes it in lowest terms, as in 7/4 or 2.
 pub fn Fraction.exact(self) -> Text {
+  claim is_written_exactly(@value(), result)
+
   reduced = @in_lowest_terms()
+  prove reduced.value().same_as(@value())
   if reduced.denominator == nat(1) { return reduced.numerator.decimal() }
   "{reduced.numerator.decimal()}/{reduced.denominator.decimal()}"
+}
+
+pub spec fn is_written_exactly(number: Ratio, text: [u8]) -> Bool {
+  any equal: Fraction {
+    Ratio { above, below } = equal.value()
+    equal.value().same_as(number)
+      and text == if below == 1 { decimal(above) } else { decimal(above) + "/" + decimal(below) }
+  }
 }
 
 // Writes it with this many decimal places. A half is rounded up.
 pub fn Fraction.to_fixed(self, places: Size) -> Text {
   require places >= 1
+  claim is_written_rounded(@value(), places, result)
 
-  doubled = @numerator.mul(nat(10).pow(places)).shl(1)
-  rounded = quotient(doubled.add(@denominator), @denominator.shl(1))
+  rounded = @times(nat(10).pow(places)).nearest_whole()
   digits = rounded.decimal().pad_start(places + 1, '0')
+  proof {
+    unpadded = decimal(rounded.value())
+    decimal_back(rounded.value())
+    zeros_in_front(places + 1 - unpadded.char_count(), unpadded)
+    prove value_of_digits(digits, 10) == rounded.value()
+  }
+
   point = digits.size - places
-  "{digits[..point]}.{digits[point..]}"
+  text = "{digits[..point]}.{digits[point..]}"
+  prove text[..point] + text[point + 1..] == digits
+  text
+}
+
+fn Fraction.nearest_whole(self) -> Nat {
+  claim is_rounded_quotient(result.value(), @numerator.value(), @denominator.value(), :half_up)
+
+  prove power(2, 1) == 2
+  quotient(@numerator.shl(1).add(@denominator), @denominator.shl(1))
+}
+
+proof fn zeros_in_front(zeros: Int, digits: [u8]) {
+  claim value_of_digits(repeated_byte('0', zeros) + digits, 10) == value_of_digits(digits, 10)
+}
+
+// The text has a point with this many places after it, and its digits are those of the nearest such
+// decimal.
+pub spec fn is_written_rounded(number: Ratio, places: Int, text: [u8]) -> Bool {
+  point = text.size - places - 1
+  if not 0 < point < text.size or text[point] != '.' { return false }
+
+  digits = text[..point] + text[point + 1..]
+  scaled = number.above * power(10, places)
+  (every digit in digits { '0' <= digit <= '9' })
+    and is_rounded_quotient(value_of_digits(digits, 10), scaled, number.below, :half_up)
 }

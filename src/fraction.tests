@@ -36,3 +36,10 @@ test "a decimal is rounded to the nearest, and a half goes up" {
   expect over(1999, 200).to_fixed(2) == "10.00"
   expect over(0, 5).to_fixed(3) == "0.000"
 }
+
+// The library's `gcd` isn't proved, so no claim says that the terms are the lowest.
+test "a long common factor is taken out completely" (a: Small, b: Divisor, seed: u64, length: u8) {
+  common = Nat.from_u64(seed).add(nat(2)).pow(length)
+  long = Fraction { numerator: nat(a).mul(common), denominator: nat(b).mul(common) }
+  expect long.in_lowest_terms() == over(a / a.gcd(b), b / a.gcd(b))
+}
