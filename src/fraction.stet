@@ -20,15 +20,45 @@ pub fn Fraction.whole(count: Size) -> Fraction {
 
 // Reads a number such as 3, 0.25, 1/4 or 12.5%, and puts it in lowest terms.
 pub fn Fraction.parse(text: Str) -> Fraction? {
+  claim (result is none) == (number_in(text) is none)
+  claim if result is some(parsed) and number_in(text) is some(number) {
+    parsed.value().same_as(number)
+  }
+
   (number, unit) = if text.strip_suffix("%") is some(percent) { (percent, 100) } else { (text, 1) }
   (above, below) = number.cut('/')
   decimal = try parse_decimal(above)
   denominator = decimal.denominator.mul(try parse_digits(below else "1")).mul(nat(unit))
   if denominator.is_zero() { return none }
-  Fraction { numerator: decimal.numerator, denominator }.in_lowest_terms()
+  written = Fraction { numerator: decimal.numerator, denominator }
+  prove number_in(text) == written.value()
+  written.in_lowest_terms()
+}
+
+// The number that a text spells: a decimal, then maybe a divisor, and then maybe a percent sign.
+pub spec fn number_in(text: [u8]) -> Ratio? {
+  is_percent = text.ends_with("%")
+  (above, below) = (if is_percent { text[..text.size - 1] } else { text }).cut('/')
+  number = try decimal_in(above)
+  divisor = if below is some(digits) { try whole_in(digits) } else { 1 }
+  if divisor <= 0 { return none }
+  Ratio { ..number, below: number.below * divisor * if is_percent { 100 } else { 1 } }
+}
+
+spec fn decimal_in(text: [u8]) -> Ratio? {
+  (whole, after_point) = text.cut('.')
+  places = after_point else []
+  Ratio { above: try whole_in(whole + places), below: power(10, places.size) }
+}
+
+pub spec fn whole_in(text: [u8]) -> Int? {
+  is_digits = text.size > 0 and every byte in text { '0' <= byte <= '9' }
+  if is_digits { value_of_digits(text, 10) } else { none }
 }
 
 fn parse_decimal(text: Str) -> Fraction? {
+  claim result?.value() == decimal_in(text)
+
   (whole, after_point) = text.cut('.')
   places = after_point else ""
   Fraction { numerator: try parse_digits(whole + places), denominator: nat(10).pow(places.size) }
@@ -55,8 +85,10 @@ fn without_factor(number: Nat, factor: Nat) -> Nat {
   division.quotient
 }
 
-fn quotient(dividend: Nat, divisor: Nat) -> Nat {
-  (dividend.div_rem(divisor) else panic("no divisor here is zero")).quotient
+pub fn Fraction.whole_part(self) -> Nat {
+  claim result.value() == @numerator.value() / @denominator.value()
+
+  (@numerator.div_rem(@denominator) else panic("no denominator is zero")).quotient
 }
 
 pub fn Fraction.is_zero(self) -> Bool { @numerator.is_zero() }
@@ -99,7 +131,7 @@ pub fn Fraction.checked_sub(self, other: Fraction) -> Fraction? {
 }
 
 pub fn Fraction.times(self, factor: Nat) -> Fraction {
-  claim result.value() == Ratio { ..@value(), above: @value().above * factor.value() }
+  claim result.value() == @value().times(factor.value())
 
   Fraction { numerator: @numerator.mul(factor), denominator: @denominator }
 }
@@ -165,7 +197,10 @@ fn Fraction.nearest_whole(self) -> Nat {
   claim is_rounded_quotient(result.value(), @numerator.value(), @denominator.value(), :half_up)
 
   prove power(2, 1) == 2
-  quotient(@numerator.shl(1).add(@denominator), @denominator.shl(1))
+  Fraction {
+    numerator: @numerator.shl(1).add(@denominator),
+    denominator: @denominator.shl(1),
+  }.whole_part()
 }
 
 proof fn zeros_in_front(zeros: Int, digits: [u8]) {

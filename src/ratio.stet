@@ -1,4 +1,5 @@
 // Rational numbers for claims to use. Nothing here is built into the program.
+import big { division_is_unique }
 
 // Two ratios can be the same number without being `==`, so compare them with `same_as`.
 pub spec data Ratio { above: Int, below: Int } where below > 0
@@ -17,6 +18,10 @@ pub spec fn Ratio.plus(self, other: Ratio) -> Ratio {
   Ratio { above: @above * other.below + other.above * @below, below: @below * other.below }
 }
 
+pub spec fn Ratio.times(self, factor: Int) -> Ratio { Ratio { ..self, above: @above * factor } }
+
+pub spec fn Ratio.is_whole(self) -> Bool { @above % @below == 0 }
+
 pub spec fn total(ratios: [Ratio]) -> Ratio {
   last = ratios.last() else return Ratio.zero()
   total(ratios[..ratios.size - 1]).plus(last)
@@ -30,4 +35,19 @@ pub proof fn same_through(a: Ratio, b: Ratio, c: Ratio) {
 pub proof fn same_sums(a: Ratio, b: Ratio, c: Ratio, d: Ratio) {
   require a.same_as(c), b.same_as(d)
   claim a.plus(b).same_as(c.plus(d))
+}
+
+pub proof fn stays_whole(number: Ratio, factor: Int, more: Int) {
+  require number.above >= 0, factor > 0, more > 0, number.times(factor).is_whole()
+  claim number.times(factor * more).is_whole()
+
+  whole = number.above * factor / number.below
+  division_is_unique(number.above * (factor * more), number.below, whole * more, 0)
+}
+
+pub proof fn cleared_by_denominator(number: Ratio, factor: Int, product: Ratio) {
+  require number.above >= 0, factor > 0, product.same_as(number.times(factor))
+  claim number.times(factor * product.below).is_whole()
+
+  division_is_unique(number.above * (factor * product.below), number.below, product.above, 0)
 }

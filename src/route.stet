@@ -2,6 +2,7 @@
 // has to add and multiply.
 import big { Nat }
 import ./boarding { Load, board }
+import ./ratio { Ratio }
 
 pub data Route { stops: List<Stop>, capacity: Load }
   where stops.size > 0 and capacity.relief < capacity.main
@@ -32,6 +33,10 @@ pub data RiderOdds { gets_off: Nat, stays_on: Nat }
   where not (gets_off.is_zero() and stays_on.is_zero())
 
 pub fn RiderOdds.total(self) -> Nat { @gets_off.add(@stays_on) }
+
+pub spec fn RiderOdds.chance_of_getting_off(self) -> Ratio {
+  Ratio { above: @gets_off.value(), below: @gets_off.value() + @stays_on.value() }
+}
 
 // A number of people who may be waiting, and its odds against the stop's other queues.
 pub data Queue { people: Size, odds: Nat }

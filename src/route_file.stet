@@ -4,7 +4,8 @@
 //     relief 12
 //     stop Market Square | off 10% | waiting 10:25% 20:50% 30:25%
 import ./boarding { Load }
-import ./fraction { Fraction, nat }
+import ./fraction { Fraction, nat, number_in, whole_in }
+import ./ratio { Ratio }
 import ./route { Queue, RiderOdds, Route, Stop }
 
 // `line_number` is none if the mistake is that something is missing from the file.
@@ -94,6 +95,9 @@ fn Draft.finish(take self) -> Route {
 }
 
 fn parse_count(text: Str) -> Size {
+  claim succeeds == (whole_in(text) is some(count) and count <= Size.largest())
+  claim if succeeds { whole_in(text) == result }
+
   if text.is_empty() or not text.bytes.all(byte => byte.is_digit()) {
     fail Problem.not_a_count(text)
   }
@@ -114,6 +118,11 @@ fn parse_stop(text: Str) -> Stop {
 }
 
 fn parse_rider_odds(text: Str) -> RiderOdds {
+  claim succeeds == (number_in(text) is some(chance) and chance.above <= chance.below)
+  claim if succeeds {
+    number_in(text) is some(chance) and chance.same_as(result.chance_of_getting_off())
+  }
+
   chance = Fraction.parse(text) else fail Problem.not_a_chance(text)
   stays_on = chance.denominator.checked_sub(chance.numerator) else fail Problem.not_a_chance(text)
   RiderOdds { gets_off: chance.numerator, stays_on }
@@ -123,6 +132,8 @@ fn parse_rider_odds(text: Str) -> RiderOdds {
 type WrittenQueue { people: Size, odds: Fraction, is_chance: Bool }
 
 fn parse_queue(word: Str) -> WrittenQueue {
+  claim if succeeds { is_spelled(result, word) }
+
   (people, after_colon) = word.cut(':')
   odds = after_colon else "1"
   WrittenQueue {
@@ -132,8 +143,17 @@ fn parse_queue(word: Str) -> WrittenQueue {
   }
 }
 
+spec fn is_spelled(queue: WrittenQueue, word: [u8]) -> Bool {
+  (people, after_colon) = word.cut(':')
+  whole_in(people) == queue.people
+    and number_in(after_colon else "1") is some(odds)
+    and queue.odds.value().same_as(odds)
+}
+
 fn parse_queues(words: [Str]) -> List<Queue> {
-  written = words.map(word => parse_queue(word))
+  claim if succeeds { is_in_proportion(result, possible(parse_each_queue(words))) }
+
+  written = parse_each_queue(words)
   total = fraction.sum(written.map(queue => queue.odds))
   if total.is_zero() { fail Problem.no_queues }
 
@@ -142,17 +162,62 @@ fn parse_queues(words: [Str]) -> List<Queue> {
     fail Problem.wrong_total(total)
   }
 
-  with_whole_odds(written.filter(queue => not queue.odds.is_zero()))
+  with_whole_odds(possible(written))
+}
+
+fn parse_each_queue(words: [Str]) -> List<WrittenQueue> {
+  claim if succeeds {
+    result.size == words.size and every at, word in words { is_spelled(result[at], word) }
+  }
+
+  words.map(word => parse_queue(word))
+}
+
+fn possible(written: [WrittenQueue]) -> List<WrittenQueue> {
+  claim result == written.filter(queue => queue.odds.value().above != 0)
+
+  written.filter(queue => not queue.odds.is_zero())
+}
+
+// They're the same queues, and any two of them have the odds against each other that were written.
+spec fn is_in_proportion(queues: [Queue], written: [WrittenQueue]) -> Bool {
+  queues.size == written.size and every at, queue in queues {
+    queue.people == written[at].people
+      and (queue.odds.value() == 0) == (written[at].odds.value().above == 0)
+      and every other_at, other in queues {
+        written[at].odds.value()
+          .times(other.odds.value())
+          .same_as(written[other_at].odds.value().times(queue.odds.value()))
+      }
+  }
 }
 
 // Multiplies all the odds by the least number that makes each one whole.
 fn with_whole_odds(written: [WrittenQueue]) -> List<Queue> {
+  claim is_in_proportion(result, written)
+
   var factor = nat(1)
-  for queue in written {
-    factor = factor.mul(queue.odds.times(factor).in_lowest_terms().denominator)
+  for at, queue in written {
+    invariant factor.value() > 0
+    invariant every done in written[..at] { done.odds.value().times(factor.value()).is_whole() }
+
+    spec before = factor.value()
+    reduced = queue.odds.times(factor).in_lowest_terms()
+    factor = factor.mul(reduced.denominator)
+    proof ratio.cleared_by_denominator(queue.odds.value(), before, reduced.value())
+    prove every done in written[..at] { done.odds.value().times(factor.value()).is_whole() } by {
+      ratio.stays_whole(done.odds.value(), before, reduced.denominator.value())
+    }
   }
 
-  written.map(queue => {
-    Queue { people: queue.people, odds: queue.odds.times(factor).in_lowest_terms().numerator }
+  queues = written.map(queue => {
+    Queue { people: queue.people, odds: queue.odds.times(factor).whole_part() }
   })
+
+  prove every at, queue in queues {
+    queue.odds.value() * written[at].odds.value().below
+      == written[at].odds.value().above * factor.value()
+  }
+
+  queues
 }

@@ -89,3 +89,20 @@ test "a damaged file is read or refused, and never panics" (position: u16, new_b
   if new_byte is some(byte) { damaged[index] = byte } else { damaged.truncate(index) }
   expect not complaint(damaged.utf8_lossy()).is_empty()
 }
+
+type Weight = Int where 0 <= it <= 1_000_000
+type Weights = List<Weight> where 1 <= it.size <= 8
+
+test "chances become the least whole odds in the same proportions" (weights: Weights) {
+  total = weights.sum()
+  if total == 0 { return }
+
+  var words = List<Text>(), common = 0
+  for people, weight in weights {
+    words.push("{people}:{weight}/{total}")
+    common = common.gcd(weight)
+  }
+
+  least = List.filled_by(weights.size, people => (people, "{weights[people] / common}"))
+  expect queues_of(words.join(" ")) == least.filter(((_, odds)) => odds != "0")
+}
