@@ -1,10 +1,10 @@
 // Riders getting off at a stop. Each one decides alone, with the same odds on either bus.
-import big { Nat, power }
+import big { Nat }
 import parallel
 import ./boarding { Load }
 import ./fraction { nat }
 import ./grid { Grid, row_total, rows_total }
-import ./route { RiderOdds }
+import ./route { RiderOdds, ways }
 
 // Nothing here divides. Instead, a grid's numbers all grow by this factor, which is the number of
 // equally likely ways that the riders of the fullest buses could decide.
@@ -12,10 +12,6 @@ pub fn scale(fullest: Load, rider: RiderOdds) -> Nat {
   claim result.value() == ways(rider, fullest.relief) * ways(rider, fullest.main)
 
   rider.total().pow(fullest.relief).mul(rider.total().pow(fullest.main))
-}
-
-pub spec fn ways(rider: RiderOdds, riders: Int) -> Int {
-  power(rider.gets_off.value() + rider.stays_on.value(), riders)
 }
 
 // Turns the odds of each load on arrival into its odds once riders have got off.

@@ -1,6 +1,6 @@
 // What the supervisor knows about the route. All odds are whole numbers, so that the forecast only
 // has to add and multiply.
-import big { Nat }
+import big { Nat, power }
 import ./boarding { Load, board }
 import ./ratio { Ratio }
 
@@ -38,10 +38,24 @@ pub spec fn RiderOdds.chance_of_getting_off(self) -> Ratio {
   Ratio { above: @gets_off.value(), below: @gets_off.value() + @stays_on.value() }
 }
 
+// Counts each outcome of one rider's choice as often as the odds say.
+pub spec fn RiderOdds.weigh(self, if_off: Int, if_on: Int) -> Int {
+  @gets_off.value() * if_off + @stays_on.value() * if_on
+}
+
+// The number of equally likely ways in which this many riders could decide.
+pub spec fn ways(rider: RiderOdds, riders: Int) -> Int {
+  claim result > 0
+
+  power(rider.gets_off.value() + rider.stays_on.value(), riders)
+}
+
 // A number of people who may be waiting, and its odds against the stop's other queues.
 pub data Queue { people: Size, odds: Nat }
 
 pub spec fn odds_total(queues: [Queue]) -> Int { queues.sum(queue => queue.odds.value()) }
+
+pub proof fn Stop.has_odds(self) { claim odds_total(@queues) > 0 }
 
 // Dividing this by `odds_total` gives the expected number waiting.
 pub spec fn people_total(queues: [Queue]) -> Int {
