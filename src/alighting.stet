@@ -1,9 +1,12 @@
 // Riders getting off at a stop. Each one decides alone, with the same odds on either bus.
+part proofs/alighting
+
 import big { Nat }
 import parallel
 import ./boarding { Load }
 import ./fraction { nat }
-import ./grid { Grid, row_total, rows_total }
+import ./grid { Grid, row_total, rows_total, value_at }
+import ./meaning { Question }
 import ./route { RiderOdds, ways }
 
 // Nothing here divides. Instead, a grid's numbers all grow by this factor, which is the number of
@@ -22,13 +25,59 @@ pub fn odds_after(arriving: Grid, rider: RiderOdds) -> Grid {
   claim result.total()
     == ways(rider, arriving.fullest.relief) * ways(rider, arriving.fullest.main) * arriving.total()
 
+  // They're the odds from letting each rider decide in turn, whatever the rest of the night is
+  // like.
+  claim every question: Question {
+    every at in 0..question.route.stops.size {
+      keeps_the_answer(question, at, rider, arriving, result)
+    }
+  }
+
   main_done = rows_after(arriving, rider)
-  rows_after(main_done.transposed(), rider).transposed()
+  swapped = main_done.transposed()
+  both_done = rows_after(swapped, rider)
+  staying = both_done.transposed()
+  prove every question: Question {
+    every at in 0..question.route.stops.size {
+      keeps_the_answer(question, at, rider, arriving, staying)
+    }
+  } by {
+    both_buses_keep_the_answer(
+      question, at, rider, arriving, main_done, swapped, both_done, staying,
+    )
+  }
+
+  staying
+}
+
+pub spec fn keeps_the_answer(
+  question: Question,
+  at: Int,
+  rider: RiderOdds,
+  arriving: Grid,
+  staying: Grid,
+) -> Bool {
+  opaque
+
+  require 0 <= at < question.route.stops.size
+
+  capacity = question.route.capacity
+  if question.route.stops[at].rider != rider or not arriving.fullest.fits(capacity) { return true }
+
+  arriving.weigh((main, relief) => question.on_arrival(at, main, relief))
+    == spare_ways(rider, arriving.fullest, capacity)
+      * staying.weigh((main, relief) => question.getting_on(at, main, relief))
+}
+
+// The lots of the places beyond a grid, which its numbers leave out.
+pub spec fn spare_ways(rider: RiderOdds, fullest: Load, capacity: Load) -> Int {
+  ways(rider, capacity.main - fullest.main) * ways(rider, capacity.relief - fullest.relief)
 }
 
 fn rows_after(arriving: Grid, rider: RiderOdds) -> Grid {
   claim result.fullest == arriving.fullest
   claim result.total() == ways(rider, arriving.fullest.main) * arriving.total()
+  claim are_rows_after(result, arriving, rider)
 
   rows = parallel.map(arriving.rows, row => row_after(row, rider))
   proof rows_scale_together(arriving.rows, rows, ways(rider, arriving.fullest.main))
@@ -51,12 +100,14 @@ proof fn rows_scale_together(rows: [List<Nat>], scaled: [List<Nat>], factor: Int
 fn row_after(arriving: [Nat], rider: RiderOdds) -> List<Nat> {
   require arriving.size > 0
   claim row_total(result) == ways(rider, arriving.size - 1) * row_total(arriving)
+  claim is_row_after(result, arriving, rider, 0)
 
   fullest = arriving.size - 1
   var staying: List<Nat> = [arriving[fullest]], empty_places = nat(1)
   for load in reverse 0..fullest {
     invariant empty_places.value() == ways(rider, fullest - load)
     invariant row_total(staying) == empty_places.value() * row_total(arriving[load..])
+    invariant is_row_after(staying, arriving, rider, load)
 
     // An empty place is scaled as a rider is, to keep every load over the same denominator.
     empty_places = empty_places.mul(rider.total())
@@ -70,11 +121,20 @@ fn row_after(arriving: [Nat], rider: RiderOdds) -> List<Nat> {
 // Given the odds of each number staying on, returns them with one more rider deciding.
 fn with_one_more(staying: [Nat], rider: RiderOdds) -> List<Nat> {
   claim row_total(result) == (rider.gets_off.value() + rider.stays_on.value()) * row_total(staying)
+  claim result.size == staying.size + 1
+  claim every at, odds in result {
+    odds.value() == rider.weigh(value_at(staying, at), value_at(staying, at - 1))
+  }
 
   var next = List<Nat>(), carried = Nat.zero()
   for at, odds in staying {
     invariant row_total(next) + carried.value()
       == (rider.gets_off.value() + rider.stays_on.value()) * row_total(staying[..at])
+    invariant next.size == at
+      and carried.value() == rider.stays_on.value() * value_at(staying, at - 1)
+    invariant every done in 0..at {
+      next[done].value() == rider.weigh(value_at(staying, done), value_at(staying, done - 1))
+    }
 
     next.push(odds.mul(rider.gets_off).add(carried))
     carried = odds.mul(rider.stays_on)

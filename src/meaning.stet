@@ -5,7 +5,7 @@
 // place on both buses, taken or not, and one for the queue.
 import ./boarding { Load, Outcome, one_by_one }
 import ./ratio { Ratio }
-import ./route { Route, odds_total, ways }
+import ./route { Route, Stop, odds_total, ways }
 
 pub type Figure = someone_left | waiting | boarded | left | main_load | relief_load
 
@@ -81,10 +81,9 @@ pub spec fn Question.getting_off(
 ) -> Int {
   opaque
 
-  require 0 <= at < @route.stops.size
   decreases (@route.stops.size - at, 1, max(main_deciding, 0) + max(relief_deciding, 0))
 
-  rider = @route.stops[at].rider
+  Stop { rider, .. } = @route.stops.get(at) else return 0
   if main_deciding > 0 {
     rider.weigh(
       @getting_off(at, main_staying, main_deciding - 1, relief_staying, relief_deciding),
@@ -104,11 +103,11 @@ pub spec fn Question.getting_off(
 pub spec fn Question.getting_on(self, at: Int, main: Int, relief: Int) -> Int {
   opaque
 
-  require 0 <= at < @route.stops.size
   decreases (@route.stops.size - at, 0, 0)
 
+  stop = @route.stops.get(at) else return 0
   capacity = capacity_at(@route, @relief_start, at)
-  @route.stops[at].queues.sum(queue => {
+  stop.queues.sum(queue => {
     outcome = one_by_one(main, relief, capacity, queue.people)
     here = if @asks_about(at) { @figure.of_night(queue.people, outcome) } else { 0 }
     later = @on_arrival(at + 1, outcome.main, outcome.relief)

@@ -1,6 +1,6 @@
 // What the supervisor knows about the route. All odds are whole numbers, so that the forecast only
 // has to add and multiply.
-import big { Nat, power }
+import big { Nat, exponents_add, power }
 import ./boarding { Load, board }
 import ./ratio { Ratio }
 
@@ -48,6 +48,13 @@ pub spec fn ways(rider: RiderOdds, riders: Int) -> Int {
   claim result > 0
 
   power(rider.gets_off.value() + rider.stays_on.value(), riders)
+}
+
+pub proof fn ways_multiply(rider: RiderOdds, some_riders: Int, others: Int) {
+  require some_riders >= 0, others >= 0
+  claim ways(rider, some_riders + others) == ways(rider, some_riders) * ways(rider, others)
+
+  exponents_add(rider.gets_off.value() + rider.stays_on.value(), some_riders, others)
 }
 
 // A number of people who may be waiting, and its odds against the stop's other queues.
