@@ -1,19 +1,35 @@
 // Follows the odds of every possible load along the route. The two buses' loads are tracked
 // together, since the relief bus fills up on just those nights when the main bus does.
+part proofs/forecast
+
 import big { Nat }
 import ./alighting
 import ./boarding { Load, board }
 import ./fraction { Fraction, nat }
 import ./grid { Grid, row_total, rows_total }
-import ./route { Queue, Route, Stop, odds_total, people_total }
+import ./meaning { Figure, Question, capacity_at, stranded_question }
+import ./ratio { Ratio }
+import ./route { Queue, Route, Stop, odds_total, people_total, ways }
 import ./tally { Tally }
 
 // The buses between two stops: out of so many equally likely nights, how many have each load.
 pub type Buses { pub readonly loads: Grid, pub readonly nights: Nat }
   // The chances of all the loads add up to exactly 1.
-  claim @loads.total() == @nights.value()
+  claim @loads.total() == @nights.value() and @nights.value() > 0
+
+// What the figure will come to on average from this stop on, if the buses arrive there like this.
+pub spec fn Buses.ahead(self, question: Question, at: Int) -> Ratio {
+  opaque
+  Ratio {
+    above: @loads.weigh((main, relief) => question.on_arrival(at, main, relief)),
+    below: @nights.value() * question.nights_from(at),
+  }
+}
 
 pub fn Buses.empty() -> Buses {
+  claim result.loads.fullest == Load { main: 0, relief: 0 }
+  claim every question: Question { result.ahead(question, 0) == question.answer() }
+
   nobody = Load { main: 0, relief: 0 }
   var loads = Grid.zeros(nobody)
   loads.add(nobody, nat(1))
@@ -31,30 +47,83 @@ pub fn Buses.call_at(edit self, stop: Stop, capacity: Load) -> Tally {
   claim @loads.fullest.fits(capacity)
   claim result.nights.value() == @nights.value()
   claim counts_everyone(result, stop)
+  claim every question: Question {
+    every at in 0..question.route.stops.size {
+      is_step(question, at, stop, capacity, old self, result, self)
+    }
+  }
 
+  spec arriving = self
+  proof stop.has_odds()
   staying = alighting.odds_after(@loads, stop.rider)
   @nights = @nights.mul(alighting.scale(staying.fullest, stop.rider)).mul(stop.total_odds())
   @loads = loads_after_boarding(staying, stop, capacity)
-  tally_loads(staying, stop.queues, capacity)
+  tally = tally_loads(staying, stop.queues, capacity)
+  prove tally.nights.value() == @nights.value()
+  prove every question: Question {
+    every at in 0..question.route.stops.size {
+      is_step(question, at, stop, capacity, arriving, tally, self)
+    }
+  } by {
+    off_and_then_on(question, at, stop, capacity, arriving, staying, tally, self)
+  }
+
+  tally
+}
+
+// What lay ahead on arrival is what happens at this stop, plus what lies ahead on leaving it.
+pub spec fn is_step(
+  question: Question,
+  at: Int,
+  stop: Stop,
+  capacity: Load,
+  arriving: Buses,
+  tally: Tally,
+  leaving: Buses,
+) -> Bool {
+  if not question.calls_at(at, stop, capacity) { return true }
+  if not arriving.loads.fullest.fits(question.route.capacity) { return true }
+
+  here = share_of_answer(question, at, tally)
+  arriving.ahead(question, at).same_as(here.plus(leaving.ahead(question, at + 1)))
+}
+
+pub spec fn share_of_answer(question: Question, at: Int, tally: Tally) -> Ratio {
+  if question.asks_about(at) { tally.average(question.figure) } else { Ratio.zero() }
 }
 
 fn loads_after_boarding(staying: Grid, stop: Stop, capacity: Load) -> Grid {
   claim result.fullest.fits(capacity)
   claim result.total() == staying.total() * odds_total(stop.queues)
+  claim has_boarded_all(result, staying, stop.queues, capacity)
 
   spec all_odds = odds_total(stop.queues)
   var leaving = Grid.zeros(stop.fullest_leaving(staying.fullest, capacity))
+  prove every question: Question {
+    every next in 0..=question.route.stops.size { weighed_on_arrival(leaving, question, next) == 0 }
+  } by {
+    grid.weigh_zeros(leaving, (main, relief) => question.on_arrival(next, main, relief))
+  }
+
   for relief, row in staying.rows {
+    invariant has_boarded(leaving, staying, stop.queues, capacity, 0, relief, 0)
+
     spec before_row = leaving.total()
     for main, nights in row {
       invariant leaving.total() == before_row + row_total(row[..main]) * all_odds
+      invariant has_boarded(leaving, staying, stop.queues, capacity, main, relief, 0)
 
       spec before_load = leaving.total()
       for at, queue in stop.queues {
         invariant leaving.total() == before_load + nights.value() * odds_total(stop.queues[..at])
+        invariant has_boarded(leaving, staying, stop.queues, capacity, main, relief, at)
 
         boarding = board(Load { main, relief }, capacity, queue.people)
+        spec before = leaving
         leaving.add(boarding.load, nights.mul(queue.odds))
+        proof one_more_queue(
+          leaving, before, staying, stop.queues, capacity, main, relief, at, boarding.load,
+        )
       }
     }
   }
@@ -64,15 +133,19 @@ fn loads_after_boarding(staying: Grid, stop: Stop, capacity: Load) -> Grid {
 
 fn tally_loads(staying: Grid, queues: [Queue], capacity: Load) -> Tally {
   claim has_queues(result, queues, staying.total())
+  claim has_tallied(result, staying, queues, capacity)
 
   var tally = Tally.empty()
   for relief, row in staying.rows {
+    invariant has_tallied_up_to(tally, staying, queues, capacity, 0, relief)
+
     for main, nights in row {
       invariant has_queues(
         tally,
         queues,
         rows_total(staying.rows[..relief]) + row_total(row[..main]),
       )
+      invariant has_tallied_up_to(tally, staying, queues, capacity, main, relief)
 
       tally.add(tally_load(Load { main, relief }, queues, capacity), nights)
     }
@@ -83,10 +156,16 @@ fn tally_loads(staying: Grid, queues: [Queue], capacity: Load) -> Tally {
 
 fn tally_load(load: Load, queues: [Queue], capacity: Load) -> Tally {
   claim has_queues(result, queues, 1)
+  claim every figure: Figure {
+    result.count(figure) == figure.over_queues(queues, capacity, load.main, load.relief)
+  }
 
   var tally = Tally.empty()
   for at, queue in queues {
     invariant has_queues(tally, queues[..at], 1)
+    invariant every figure: Figure {
+      tally.count(figure) == figure.over_queues(queues[..at], capacity, load.main, load.relief)
+    }
 
     tally.add(Tally.of_one_night(queue.people, board(load, capacity, queue.people)), queue.odds)
   }
@@ -100,20 +179,53 @@ spec fn has_queues(tally: Tally, queues: [Queue], times: Int) -> Bool {
     and tally.waiting.value() == people_total(queues) * times
 }
 
+// Every figure, at each stop and for the whole route, is the one from playing out every night.
+pub spec fn is_true_forecast(tallies: [Tally], route: Route, relief_start: Size?) -> Bool {
+  tallies.size == route.stops.size and every figure: Figure {
+    whole_route = Question { route, relief_start, figure, stop: none }
+    total(tallies, figure).same_as(whole_route.answer()) and every at, tally in tallies {
+      tally.average(figure).same_as(Question { ..whole_route, stop: at }.answer())
+    }
+  }
+}
+
+pub spec fn total(tallies: [Tally], figure: Figure) -> Ratio {
+  ratio.total(tallies.map(tally => tally.average(figure)))
+}
+
 // Returns a tally for each stop. `relief_start` is the index of the stop where the relief bus
 // joins, or none if the main bus runs alone.
 pub fn follow(route: Route, relief_start: Size?) -> List<Tally> {
   claim result.size == route.stops.size
   claim every at, tally in result { counts_everyone(tally, route.stops[at]) }
+  claim is_true_forecast(result, route, relief_start)
 
   var buses = Buses.empty(), tallies = List<Tally>()
   for at, stop in route.stops {
+    invariant tallies.size == at and buses.loads.fullest.fits(route.capacity)
+    invariant every question: Question {
+      if question.is_for(route, relief_start) { is_on_course(question, tallies, buses) }
+    }
+
+    spec (before, arriving) = (tallies, buses)
     has_relief = relief_start is some(start) and at >= start
     tallies.push(
       buses.call_at(stop, if has_relief { route.capacity } else { route.capacity_alone() })
     )
+    prove every question: Question {
+      if question.is_for(route, relief_start) { is_on_course(question, tallies, buses) }
+    } by {
+      stays_on_course(question, before, arriving, tallies, buses)
+    }
   }
 
+  prove every question: Question {
+    if question.is_for(route, relief_start) { so_far(question, tallies).same_as(question.answer()) }
+  } by {
+    at_the_end(question, tallies, buses)
+  }
+
+  proof answers_every_question(tallies, route, relief_start)
   tallies
 }
 

@@ -3,9 +3,11 @@
 //
 // To keep to whole numbers, it counts equally likely nights. At each stop a lot is drawn for every
 // place on both buses, taken or not, and one for the queue.
+part proofs/meaning
+
 import ./boarding { Load, Outcome, one_by_one }
 import ./ratio { Ratio }
-import ./route { Route, Stop, odds_total, ways }
+import ./route { Queue, Route, Stop, odds_total, ways }
 
 pub type Figure = someone_left | waiting | boarded | left | main_load | relief_load
 
@@ -38,12 +40,20 @@ pub spec fn stranded_question(route: Route, relief_start: Size?) -> Question {
   Question { route, relief_start, figure: :left, stop: none }
 }
 
+pub spec fn Question.is_for(self, route: Route, relief_start: Size?) -> Bool {
+  @route == route and @relief_start == relief_start
+}
+
 pub spec fn Question.asks_about(self, at: Int) -> Bool { @stop is none or @stop == at }
 
 // Until it joins, the relief bus has no room for anyone.
 pub spec fn capacity_at(route: Route, relief_start: Size?, at: Int) -> Load {
   has_joined = relief_start is some(start) and start <= at
   Load { main: route.capacity.main, relief: if has_joined { route.capacity.relief } else { 0 } }
+}
+
+pub spec fn Question.calls_at(self, at: Int, stop: Stop, capacity: Load) -> Bool {
+  @route.stops.get(at) == stop and capacity == capacity_at(@route, @relief_start, at)
 }
 
 // How many equally likely ways the night could go, from this stop on.
@@ -61,7 +71,7 @@ pub spec fn Question.nights_from(self, at: Int) -> Int {
 pub spec fn Question.on_arrival(self, at: Int, main: Int, relief: Int) -> Int {
   opaque
 
-  decreases (@route.stops.size - at, 2, 0)
+  decreases (@route.stops.size - at, 3, 0)
 
   stop = @route.stops.get(at) else return 0
   empty_places = ways(stop.rider, @route.capacity.main - main)
@@ -81,7 +91,7 @@ pub spec fn Question.getting_off(
 ) -> Int {
   opaque
 
-  decreases (@route.stops.size - at, 1, max(main_deciding, 0) + max(relief_deciding, 0))
+  decreases (@route.stops.size - at, 2, max(main_deciding, 0) + max(relief_deciding, 0))
 
   Stop { rider, .. } = @route.stops.get(at) else return 0
   if main_deciding > 0 {
@@ -103,14 +113,21 @@ pub spec fn Question.getting_off(
 pub spec fn Question.getting_on(self, at: Int, main: Int, relief: Int) -> Int {
   opaque
 
-  decreases (@route.stops.size - at, 0, 0)
+  decreases (@route.stops.size - at, 1, 0)
 
   stop = @route.stops.get(at) else return 0
-  capacity = capacity_at(@route, @relief_start, at)
-  stop.queues.sum(queue => {
-    outcome = one_by_one(main, relief, capacity, queue.people)
-    here = if @asks_about(at) { @figure.of_night(queue.people, outcome) } else { 0 }
-    later = @on_arrival(at + 1, outcome.main, outcome.relief)
-    queue.odds.value() * (here * @nights_from(at + 1) + later)
-  })
+  @with_any_of(stop.queues, at, main, relief)
+}
+
+// The same, over just the nights on which one of these queues is waiting.
+spec fn Question.with_any_of(self, queues: [Queue], at: Int, main: Int, relief: Int) -> Int {
+  require at < @route.stops.size
+  decreases (@route.stops.size - at, 0, queues.size)
+
+  queue = queues.last() else return 0
+  outcome = one_by_one(main, relief, capacity_at(@route, @relief_start, at), queue.people)
+  here = if @asks_about(at) { @figure.of_night(queue.people, outcome) } else { 0 }
+  later = @on_arrival(at + 1, outcome.main, outcome.relief)
+  queue.odds.value() * (here * @nights_from(at + 1) + later)
+    + @with_any_of(queues[..queues.size - 1], at, main, relief)
 }

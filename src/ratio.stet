@@ -51,3 +51,30 @@ pub proof fn cleared_by_denominator(number: Ratio, factor: Int, product: Ratio) 
 
   division_is_unique(number.above * (factor * product.below), number.below, product.above, 0)
 }
+
+pub proof fn split_in_two(whole: Ratio, factor: Int, share: Int, first: Ratio, rest: Ratio) {
+  require whole.above == factor * (share + rest.above), whole.below == factor * rest.below
+  require first.above * rest.below == share * first.below
+  claim whole.same_as(first.plus(rest))
+}
+
+// Moving a part from one term of a sum to the other leaves the sum as it was.
+pub proof fn moved_across(
+  sum: Ratio,
+  done: Ratio,
+  rest: Ratio,
+  part: Ratio,
+  now_done: Ratio,
+  now_rest: Ratio,
+) {
+  require sum.same_as(done.plus(rest)),
+    rest.same_as(part.plus(now_rest)),
+    now_done.same_as(done.plus(part))
+  claim sum.same_as(now_done.plus(now_rest))
+
+  same_sums(done, rest, done, part.plus(now_rest))
+  same_through(sum, done.plus(rest), done.plus(part.plus(now_rest)))
+  prove done.plus(part.plus(now_rest)) == done.plus(part).plus(now_rest)
+  same_sums(done.plus(part), now_rest, now_done, now_rest)
+  same_through(sum, done.plus(part).plus(now_rest), now_done.plus(now_rest))
+}

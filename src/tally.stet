@@ -3,6 +3,8 @@
 import big { Nat }
 import ./boarding { Boarding }
 import ./fraction { Fraction, nat }
+import ./meaning { Figure }
+import ./ratio { Ratio }
 
 pub type Tally {
   pub readonly nights: Nat = Nat.zero(),
@@ -19,8 +21,25 @@ pub type Tally {
   claim @bad_nights.value() <= @nights.value()
   claim (@bad_nights.value() == 0) == (@left.value() == 0)
 
+pub spec fn Tally.count(self, figure: Figure) -> Int {
+  match figure {
+    :someone_left => @bad_nights.value()
+    :waiting => @waiting.value()
+    :boarded => @boarded.value()
+    :left => @left.value()
+    :main_load => @main_load.value()
+    :relief_load => @relief_load.value()
+  }
+}
+
+// A tally of no nights has no average, and `forecast.follow` never returns one.
+pub spec fn Tally.average(self, figure: Figure) -> Ratio {
+  Ratio { above: @count(figure), below: max(@nights.value(), 1) }
+}
+
 pub fn Tally.empty() -> Tally {
   claim result.nights.value() == 0 and result.waiting.value() == 0
+  claim every figure: Figure { result.count(figure) == 0 }
 
   Tally {}
 }
@@ -28,6 +47,9 @@ pub fn Tally.empty() -> Tally {
 pub fn Tally.of_one_night(waiting: Size, boarding: Boarding) -> Tally {
   proved require boarding.boarded + boarding.left == waiting
   claim result.nights.value() == 1 and result.waiting.value() == waiting
+  claim every figure: Figure {
+    result.count(figure) == figure.of_night(waiting, boarding.outcome())
+  }
 
   Tally {
     nights: nat(1),
@@ -44,6 +66,9 @@ pub fn Tally.of_one_night(waiting: Size, boarding: Boarding) -> Tally {
 pub fn Tally.add(edit self, other: Tally, times: Nat) {
   claim @nights.value() == (old @nights).value() + other.nights.value() * times.value()
   claim @waiting.value() == (old @waiting).value() + other.waiting.value() * times.value()
+  claim every figure: Figure {
+    @count(figure) == (old self).count(figure) + other.count(figure) * times.value()
+  }
 
   @nights = @nights.add(other.nights.mul(times))
   @bad_nights = @bad_nights.add(other.bad_nights.mul(times))

@@ -214,3 +214,17 @@ spec fn with_all_lots(question: Question, at: Int, fullest: Load, main: Int, rel
   stop = question.route.stops.get(at) else return 0
   ways(stop.rider, fullest.main - main) * with_relief_lots(question, at, fullest, 0, main, relief)
 }
+
+pub proof fn nights_in_grid(question: Question, at: Int, fullest: Load) {
+  require 0 <= at < question.route.stops.size, fullest.fits(question.route.capacity)
+
+  spec stop = question.route.stops[at]
+  spec capacity = question.route.capacity
+  claim question.nights_from(at)
+    == spare_ways(stop.rider, fullest, capacity)
+      * (ways(stop.rider, fullest.relief) * ways(stop.rider, fullest.main))
+      * route.odds_total(stop.queues) * question.nights_from(at + 1)
+
+  route.ways_multiply(stop.rider, capacity.main - fullest.main, fullest.main)
+  route.ways_multiply(stop.rider, capacity.relief - fullest.relief, fullest.relief)
+}

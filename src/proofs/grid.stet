@@ -131,3 +131,106 @@ pub proof fn weigh_scaled(
 
   weigh_by_cells(1, grid, scaled, factor, grid, weight)
 }
+
+// The part of `weigh` from the cells before this one.
+pub spec fn Grid.weigh_up_to(
+  self,
+  next_main: Int,
+  next_relief: Int,
+  weight: fn(Int, Int) -> Int,
+) -> Int {
+  range_list(0, next_relief).sum(relief => @weigh_row(relief, weight))
+    + range_list(0, next_main).sum(main => @cell(main, next_relief) * weight(main, next_relief))
+}
+
+pub proof fn weigh_zeros(grid: Grid, weight: fn(Int, Int) -> Int) {
+  require every relief in 0..=grid.fullest.relief {
+    every main in 0..=grid.fullest.main { grid.cell(main, relief) == 0 }
+  }
+
+  claim grid.weigh(weight) == 0
+
+  weigh_by_cells(1, grid, weight, 0, grid, weight)
+}
+
+pub proof fn weigh_raised(
+  grid: Grid,
+  before: Grid,
+  load: Load,
+  amount: Int,
+  weight: fn(Int, Int) -> Int,
+) {
+  require grid.is_raised_from(before, load, amount), load.fits(grid.fullest)
+  claim grid.weigh(weight) == before.weigh(weight) + amount * weight(load.main, load.relief)
+
+  prove every relief in 0..=grid.fullest.relief {
+    grid.weigh_row(relief, weight)
+      == before.weigh_row(relief, weight)
+        + if relief == load.relief { amount * weight(load.main, load.relief) } else { 0 }
+  } by {
+    sum_differs_at(
+      range_list(0, grid.fullest.main + 1),
+      load.main,
+      main => grid.cell(main, relief) * weight(main, relief),
+      main => before.cell(main, relief) * weight(main, relief),
+    )
+  }
+
+  sum_differs_at(
+    range_list(0, grid.fullest.relief + 1),
+    load.relief,
+    relief => grid.weigh_row(relief, weight),
+    relief => before.weigh_row(relief, weight),
+  )
+}
+
+pub proof fn weigh_in_parts(
+  grid: Grid,
+  whole: fn(Int, Int) -> Int,
+  factor: Int,
+  f: fn(Int, Int) -> Int,
+  g: fn(Int, Int) -> Int,
+) {
+  require every relief in 0..=grid.fullest.relief {
+    every main in 0..=grid.fullest.main {
+      whole(main, relief) == factor * f(main, relief) + g(main, relief)
+    }
+  }
+
+  claim grid.weigh(whole) == factor * grid.weigh(f) + grid.weigh(g)
+
+  prove every relief in 0..=grid.fullest.relief {
+    grid.weigh_row(relief, whole) == factor * grid.weigh_row(relief, f) + grid.weigh_row(relief, g)
+  } by {
+    sum_in_parts(
+      grid.fullest.main + 1,
+      main => grid.cell(main, relief) * whole(main, relief),
+      factor,
+      main => grid.cell(main, relief) * f(main, relief),
+      main => grid.cell(main, relief) * g(main, relief),
+    )
+  }
+
+  sum_in_parts(
+    grid.fullest.relief + 1,
+    relief => grid.weigh_row(relief, whole),
+    factor,
+    relief => grid.weigh_row(relief, f),
+    relief => grid.weigh_row(relief, g),
+  )
+}
+
+proof fn sum_in_parts(
+  count: Int,
+  whole: fn(Int) -> Int,
+  factor: Int,
+  f: fn(Int) -> Int,
+  g: fn(Int) -> Int,
+) {
+  require every at in 0..count { whole(at) == factor * f(at) + g(at) }
+  decreases count
+  claim range_list(0, count).sum(whole)
+    == factor * range_list(0, count).sum(f) + range_list(0, count).sum(g)
+
+  if count > 0 { sum_in_parts(count - 1, whole, factor, f, g) }
+}
