@@ -47,6 +47,7 @@ pub fn Buses.call_at(edit self, stop: Stop, capacity: Load) -> Tally {
   claim @loads.fullest.fits(capacity)
   claim result.nights.value() == @nights.value()
   claim counts_everyone(result, stop)
+  claim result.is_within(capacity)
   claim every question: Question {
     every at in 0..question.route.stops.size {
       is_step(question, at, stop, capacity, old self, result, self)
@@ -134,10 +135,12 @@ fn loads_after_boarding(staying: Grid, stop: Stop, capacity: Load) -> Grid {
 fn tally_loads(staying: Grid, queues: [Queue], capacity: Load) -> Tally {
   claim has_queues(result, queues, staying.total())
   claim has_tallied(result, staying, queues, capacity)
+  claim result.is_within(capacity)
 
   var tally = Tally.empty()
   for relief, row in staying.rows {
     invariant has_tallied_up_to(tally, staying, queues, capacity, 0, relief)
+    invariant tally.is_within(capacity)
 
     for main, nights in row {
       invariant has_queues(
@@ -146,6 +149,7 @@ fn tally_loads(staying: Grid, queues: [Queue], capacity: Load) -> Tally {
         rows_total(staying.rows[..relief]) + row_total(row[..main]),
       )
       invariant has_tallied_up_to(tally, staying, queues, capacity, main, relief)
+      invariant tally.is_within(capacity)
 
       tally.add(tally_load(Load { main, relief }, queues, capacity), nights)
     }
@@ -156,6 +160,7 @@ fn tally_loads(staying: Grid, queues: [Queue], capacity: Load) -> Tally {
 
 fn tally_load(load: Load, queues: [Queue], capacity: Load) -> Tally {
   claim has_queues(result, queues, 1)
+  claim result.is_within(capacity)
   claim every figure: Figure {
     result.count(figure) == figure.over_queues(queues, capacity, load.main, load.relief)
   }
@@ -163,6 +168,7 @@ fn tally_load(load: Load, queues: [Queue], capacity: Load) -> Tally {
   var tally = Tally.empty()
   for at, queue in queues {
     invariant has_queues(tally, queues[..at], 1)
+    invariant tally.is_within(capacity)
     invariant every figure: Figure {
       tally.count(figure) == figure.over_queues(queues[..at], capacity, load.main, load.relief)
     }
@@ -199,6 +205,14 @@ pub fn follow(route: Route, relief_start: Size?) -> List<Tally> {
   claim result.size == route.stops.size
   claim every at, tally in result { counts_everyone(tally, route.stops[at]) }
   claim is_true_forecast(result, route, relief_start)
+
+  // No bus can leave a stop with more than the route allows, which is nobody for a relief bus that
+  // hasn't joined.
+  claim every Buses.call_at(buses, _, _) returned _ { buses.loads.fullest.fits(route.capacity) }
+  claim every at, tally in result { tally.is_within(capacity_at(route, relief_start, at)) }
+  claim every at, tally in result {
+    if at < (relief_start else route.stops.size) { tally.relief_load.value() == 0 }
+  }
 
   var buses = Buses.empty(), tallies = List<Tally>()
   for at, stop in route.stops {

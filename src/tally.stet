@@ -1,7 +1,7 @@
 // What happens at one stop, added up over a number of equally likely nights. Dividing by that
 // number gives the stop's risk and its averages.
 import big { Nat }
-import ./boarding { Boarding }
+import ./boarding { Boarding, Load }
 import ./fraction { Fraction, nat }
 import ./meaning { Figure }
 import ./ratio { Ratio }
@@ -35,6 +35,11 @@ pub spec fn Tally.count(self, figure: Figure) -> Int {
 // A tally of no nights has no average, and `forecast.follow` never returns one.
 pub spec fn Tally.average(self, figure: Figure) -> Ratio {
   Ratio { above: @count(figure), below: max(@nights.value(), 1) }
+}
+
+pub spec fn Tally.is_within(self, capacity: Load) -> Bool {
+  @main_load.value() <= capacity.main * @nights.value()
+    and @relief_load.value() <= capacity.relief * @nights.value()
 }
 
 pub fn Tally.empty() -> Tally {
