@@ -7,7 +7,7 @@ import ./boarding { Load }
 import ./fraction { nat }
 import ./grid { Grid, row_total, rows_total, value_at }
 import ./meaning { Question }
-import ./route { RiderOdds, ways }
+import ./route { RiderOdds, odds_total, ways }
 
 // Nothing here divides. Instead, a grid's numbers all grow by this factor, which is the number of
 // equally likely ways that the riders of the fullest buses could decide.
@@ -147,23 +147,113 @@ fn with_one_more(staying: [Nat], rider: RiderOdds) -> List<Nat> {
 // The same step, seen from before it. Given what each load would cost once riders have got off,
 // returns the average cost of each load on arrival, multiplied by `scale`.
 pub fn costs_before(costs: Grid, rider: RiderOdds) -> Grid {
+  claim result.fullest == costs.fullest
+  claim every question: Question {
+    every at in 0..question.route.stops.size {
+      every nights: Nat {
+        carries_back(question, at, nights.value(), rider, costs, result)
+      }
+    }
+  }
+
   main_done = rows_before(costs, rider)
-  rows_before(main_done.transposed(), rider).transposed()
+  swapped = main_done.transposed()
+  both_done = rows_before(swapped, rider)
+  arriving = both_done.transposed()
+  prove every question: Question {
+    every at in 0..question.route.stops.size {
+      every nights: Nat {
+        carries_back(question, at, nights.value(), rider, costs, arriving)
+      }
+    }
+  } by {
+    both_buses_carry_back(
+      question,
+      at,
+      nights.value(),
+      rider,
+      costs,
+      main_done,
+      swapped,
+      both_done,
+      arriving,
+    )
+  }
+
+  arriving
+}
+
+// If the costs are the question's figure over so many nights, then so are those on arrival.
+pub spec fn carries_back(
+  question: Question,
+  at: Int,
+  nights: Int,
+  rider: RiderOdds,
+  costs: Grid,
+  arriving: Grid,
+) -> Bool {
+  opaque
+
+  require 0 <= at < question.route.stops.size
+
+  stop = question.route.stops[at]
+  if stop.rider != rider or not costs.fullest.fits(question.route.capacity) { return true }
+  if not are_costs_on_boarding(costs, nights, question, at) { return true }
+
+  lots = ways(rider, costs.fullest.relief) * ways(rider, costs.fullest.main)
+  are_costs_on_arrival(arriving, nights * odds_total(stop.queues) * lots, question, at)
+}
+
+pub spec fn are_costs_on_boarding(costs: Grid, nights: Int, question: Question, at: Int) -> Bool {
+  every relief in 0..=costs.fullest.relief {
+    every main in 0..=costs.fullest.main {
+      question.nights_from(at + 1) * costs.cell(main, relief)
+        == nights * question.getting_on(at, main, relief)
+    }
+  }
+}
+
+pub spec fn are_costs_on_arrival(costs: Grid, nights: Int, question: Question, at: Int) -> Bool {
+  every relief in 0..=costs.fullest.relief {
+    every main in 0..=costs.fullest.main {
+      question.nights_from(at) * costs.cell(main, relief)
+        == nights * question.on_arrival(at, main, relief)
+    }
+  }
 }
 
 fn rows_before(costs: Grid, rider: RiderOdds) -> Grid {
+  claim are_rows_before(result, costs, rider)
+
   Grid { rows: parallel.map(costs.rows, row => row_before(row, rider)), fullest: costs.fullest }
 }
 
 // In each round, `costs[n]` is the cost if n riders are staying on and `load` others have yet to
 // decide. This is de Casteljau's algorithm.
 fn row_before(take costs: List<Nat>, rider: RiderOdds) -> List<Nat> {
+  claim is_row_before(result, costs, rider)
+
   fullest = costs.size - 1
   var arriving = List<Nat>()
-  for load in 0..=fullest {
+  for load in 0..costs.size {
+    invariant costs.size == fullest + 1 and arriving.size == load
+    invariant every done, cost in arriving {
+      cost.value() == ways(rider, fullest - done) * casteljau(old costs, rider, 0, done)
+    }
+
+    invariant every n in 0..=fullest - load {
+      costs[n].value() == casteljau(old costs, rider, n, load)
+    }
+
     empty_places = fullest - load
     arriving.push(costs[0].mul(rider.total().pow(empty_places)))
     for staying in 0..empty_places {
+      invariant costs.size == fullest + 1
+      invariant every n in 0..=empty_places {
+        costs[n].value()
+          == casteljau(old costs, rider, n, if n < staying { load + 1 } else { load })
+      }
+
       costs[staying] =
         costs[staying].mul(rider.gets_off).add(costs[staying + 1].mul(rider.stays_on))
     }

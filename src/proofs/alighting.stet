@@ -1,4 +1,5 @@
-// Why Horner's rule gives the same odds as letting each rider decide in turn.
+// Why Horner's rule and de Casteljau's algorithm come to the same as letting each rider decide in
+// turn.
 part of alighting
 
 // The odds of this many staying on, once Horner's rule has taken in the loads from `lightest` up.
@@ -227,4 +228,174 @@ pub proof fn nights_in_grid(question: Question, at: Int, fullest: Load) {
 
   route.ways_multiply(stop.rider, capacity.main - fullest.main, fullest.main)
   route.ways_multiply(stop.rider, capacity.relief - fullest.relief, fullest.relief)
+}
+
+spec fn casteljau(costs: [Nat], rider: RiderOdds, staying: Int, deciding: Int) -> Int {
+  decreases deciding
+
+  if deciding <= 0 { return value_at(costs, staying) }
+  rider.weigh(
+    casteljau(costs, rider, staying, deciding - 1),
+    casteljau(costs, rider, staying + 1, deciding - 1),
+  )
+}
+
+spec fn is_row_before(row: [Nat], costs: [Nat], rider: RiderOdds) -> Bool {
+  row.size == costs.size and every load, cost in row {
+    cost.value() == ways(rider, costs.size - 1 - load) * casteljau(costs, rider, 0, load)
+  }
+}
+
+spec fn are_rows_before(grid: Grid, costs: Grid, rider: RiderOdds) -> Bool {
+  grid.fullest == costs.fullest
+    and every at, row in grid.rows { is_row_before(row, costs.rows[at], rider) }
+}
+
+proof fn casteljau_is_the_total(
+  costs: [Nat],
+  rider: RiderOdds,
+  factor: Int,
+  staying: Int,
+  deciding: Int,
+  total: fn(Int, Int) -> Int,
+) {
+  require staying >= 0, deciding >= 0, staying + deciding < costs.size
+  require goes_rider_by_rider(rider, costs.size - 1, total)
+  require every load in 0..costs.size { factor * value_at(costs, load) == total(load, 0) }
+  decreases deciding
+  claim factor * casteljau(costs, rider, staying, deciding) == total(staying, deciding)
+
+  if deciding > 0 {
+    casteljau_is_the_total(costs, rider, factor, staying, deciding - 1, total)
+    casteljau_is_the_total(costs, rider, factor, staying + 1, deciding - 1, total)
+    prove total(staying, deciding)
+      == rider.weigh(total(staying, deciding - 1), total(staying + 1, deciding - 1))
+  }
+}
+
+proof fn main_bus_carries_back(
+  question: Question,
+  at: Int,
+  nights: Int,
+  rider: RiderOdds,
+  costs: Grid,
+  main_done: Grid,
+  main: Int,
+  relief: Int,
+) {
+  require 0 <= at < question.route.stops.size, question.route.stops[at].rider == rider
+  require 0 <= main <= costs.fullest.main, 0 <= relief <= costs.fullest.relief
+  require are_costs_on_boarding(costs, nights, question, at),
+    are_rows_before(main_done, costs, rider)
+  claim question.nights_from(at + 1) * main_done.cell(main, relief)
+    == nights * ways(rider, costs.fullest.main - main)
+      * question.getting_off(at, 0, main, relief, 0)
+
+  row = costs.rows[relief]
+  prove every load in 0..row.size {
+    question.nights_from(at + 1) * value_at(row, load)
+      == nights * question.getting_off(at, load, 0, relief, 0)
+  } by {
+    prove value_at(row, load) == costs.cell(load, relief)
+  }
+
+  casteljau_is_the_total(
+    row,
+    rider,
+    question.nights_from(at + 1),
+    0,
+    main,
+    (stay, decide) => nights * question.getting_off(at, stay, decide, relief, 0),
+  )
+  prove main_done.cell(main, relief)
+    == ways(rider, costs.fullest.main - main) * casteljau(row, rider, 0, main)
+}
+
+proof fn relief_bus_carries_back(
+  question: Question,
+  at: Int,
+  factor: Int,
+  rider: RiderOdds,
+  row: [Nat],
+  main: Int,
+  relief: Int,
+) {
+  require 0 <= at < question.route.stops.size, question.route.stops[at].rider == rider
+  require 0 <= relief < row.size
+  require every load in 0..row.size {
+    question.nights_from(at + 1) * value_at(row, load)
+      == factor * question.getting_off(at, 0, main, load, 0)
+  }
+
+  claim question.nights_from(at + 1) * casteljau(row, rider, 0, relief)
+    == factor * question.getting_off(at, 0, main, 0, relief)
+
+  prove every decide in 0..row.size - 1 {
+    every stay in 0..row.size - 1 - decide {
+      factor * question.getting_off(at, 0, main, stay, decide + 1) == rider.weigh(
+        factor * question.getting_off(at, 0, main, stay, decide),
+        factor * question.getting_off(at, 0, main, stay + 1, decide),
+      )
+    }
+  } by {
+    question.either_bus_first(at, 0, main, stay, decide)
+  }
+
+  casteljau_is_the_total(
+    row,
+    rider,
+    question.nights_from(at + 1),
+    0,
+    relief,
+    (stay, decide) => factor * question.getting_off(at, 0, main, stay, decide),
+  )
+}
+
+proof fn both_buses_carry_back(
+  question: Question,
+  at: Int,
+  nights: Int,
+  rider: RiderOdds,
+  costs: Grid,
+  main_done: Grid,
+  swapped: Grid,
+  both_done: Grid,
+  arriving: Grid,
+) {
+  require 0 <= at < question.route.stops.size
+  require are_rows_before(main_done, costs, rider), swapped.is_transpose_of(main_done)
+  require are_rows_before(both_done, swapped, rider), arriving.is_transpose_of(both_done)
+  claim carries_back(question, at, nights, rider, costs, arriving)
+
+  stop = question.route.stops[at]
+  fullest = costs.fullest
+  if stop.rider != rider or not fullest.fits(question.route.capacity) { return }
+  if not are_costs_on_boarding(costs, nights, question, at) { return }
+
+  nights_in_grid(question, at, fullest)
+  all_nights =
+    nights * odds_total(stop.queues) * (ways(rider, fullest.relief) * ways(rider, fullest.main))
+  prove every relief in 0..=fullest.relief {
+    every main in 0..=fullest.main {
+      question.nights_from(at) * arriving.cell(main, relief)
+        == all_nights * question.on_arrival(at, main, relief)
+    }
+  } by {
+    row = swapped.rows[main]
+    factor = nights * ways(rider, fullest.main - main)
+    prove every load in 0..row.size {
+      question.nights_from(at + 1) * value_at(row, load)
+        == factor * question.getting_off(at, 0, main, load, 0)
+    } by {
+      main_bus_carries_back(question, at, nights, rider, costs, main_done, main, load)
+      prove value_at(row, load) == swapped.cell(load, main)
+    }
+
+    relief_bus_carries_back(question, at, factor, rider, row, main, relief)
+    prove arriving.cell(main, relief) == both_done.cell(relief, main)
+    prove arriving.cell(main, relief)
+      == ways(rider, fullest.relief - relief) * casteljau(row, rider, 0, relief)
+    prove question.nights_from(at + 1) * arriving.cell(main, relief)
+      == nights * with_all_lots(question, at, fullest, main, relief)
+  }
 }

@@ -68,3 +68,29 @@ proof fn Question.split_queues(
     @split_queues(queues[..queues.size - 1], at, capacity, main, relief)
   }
 }
+
+// It makes no difference if a rider on the relief bus decides before those on the main bus.
+pub proof fn Question.either_bus_first(
+  self,
+  at: Int,
+  main_staying: Int,
+  main_deciding: Int,
+  staying: Int,
+  deciding: Int,
+) {
+  require 0 <= at < @route.stops.size, deciding >= 0
+  decreases main_deciding
+  claim @getting_off(at, main_staying, main_deciding, staying, deciding + 1)
+    == @route.stops[at].rider.weigh(
+      @getting_off(at, main_staying, main_deciding, staying, deciding),
+      @getting_off(at, main_staying, main_deciding, staying + 1, deciding),
+    )
+
+  unfold @getting_off(at, main_staying, main_deciding, staying, deciding + 1)
+  if main_deciding > 0 {
+    unfold @getting_off(at, main_staying, main_deciding, staying, deciding)
+    unfold @getting_off(at, main_staying, main_deciding, staying + 1, deciding)
+    @either_bus_first(at, main_staying, main_deciding - 1, staying, deciding)
+    @either_bus_first(at, main_staying + 1, main_deciding - 1, staying, deciding)
+  }
+}
