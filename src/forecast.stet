@@ -245,5 +245,9 @@ pub fn follow(route: Route, relief_start: Size?) -> List<Tally> {
 
 // The average number of people left in a night, at all these stops together.
 pub fn stranded(tallies: [Tally]) -> Fraction {
-  fraction.sum(tallies.map(tally => tally.per_night(tally.left)))
+  claim result.value().same_as(total(tallies, :left))
+
+  averages = tallies.map(tally => tally.per_night(tally.left))
+  prove averages.map(average => average.value()) == tallies.map(tally => tally.average(:left))
+  fraction.sum(averages)
 }

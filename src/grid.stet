@@ -51,6 +51,13 @@ pub fn Grid.zeros(fullest: Load) -> Grid {
 }
 
 pub fn Grid.filled_by(fullest: Load, cell: fn(Load) -> Nat) -> Grid {
+  claim result.fullest == fullest
+  claim every relief in 0..=fullest.relief {
+    every main in 0..=fullest.main {
+      result.cell(main, relief) == cell(Load { main, relief }).value()
+    }
+  }
+
   rows = List.filled_by(fullest.relief + 1, relief => {
     List.filled_by(fullest.main + 1, main => cell(Load { main, relief }))
   })
@@ -101,15 +108,25 @@ pub fn Grid.transposed(self) -> Grid {
 
 // Just the loads in which the relief bus is empty.
 pub fn Grid.without_relief(self) -> Grid {
+  claim result.fullest == Load { main: @fullest.main, relief: 0 }
+  claim every main in 0..=@fullest.main { result.cell(main, 0) == @cell(main, 0) }
+
   Grid { rows: [@rows[0]], fullest: Load { main: @fullest.main, relief: 0 } }
 }
 
 pub fn Grid.weighted_sum(self, weights: Grid) -> Nat {
   require weights.fullest == @fullest
+  claim result.value() == weights.weigh((main, relief) => @cell(main, relief))
 
   var sum = Nat.zero()
   for relief, row in @rows {
-    for main, cell in row { sum = sum.add(cell.mul(weights.at(Load { main, relief }))) }
+    invariant sum.value() == weights.weigh_up_to(0, relief, (m, r) => @cell(m, r))
+
+    for main, cell in row {
+      invariant sum.value() == weights.weigh_up_to(main, relief, (m, r) => @cell(m, r))
+
+      sum = sum.add(cell.mul(weights.at(Load { main, relief })))
+    }
   }
 
   sum

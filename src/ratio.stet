@@ -78,3 +78,8 @@ pub proof fn moved_across(
   same_sums(done.plus(part), now_rest, now_done, now_rest)
   same_through(sum, done.plus(part).plus(now_rest), now_done.plus(now_rest))
 }
+
+pub proof fn same_order(a: Ratio, b: Ratio, c: Ratio, d: Ratio) {
+  require a.same_as(c), b.same_as(d)
+  claim a.is_below(b) == c.is_below(d)
+}

@@ -4,13 +4,17 @@
 // pass from the last stop to the first finds how many will be stranded from each stop on, for every
 // load that the buses could arrive with. Weighing those by the odds of the main bus's load, when it
 // has run alone so far, gives the rest of the night for each start.
+part proofs/relief
+
 import big { Nat }
 import ./alighting
 import ./boarding { Load, board }
 import ./forecast { Buses }
 import ./fraction { Fraction, is_less, nat }
 import ./grid { Grid }
-import ./route { Route, Stop }
+import ./meaning { Figure, Question, stranded_question }
+import ./ratio { Ratio }
+import ./route { Queue, Route, Stop }
 import ./tally { Tally }
 
 pub data Plan {
@@ -24,15 +28,42 @@ pub fn Plan.fewest(self) -> read Fraction { @stranded[@start] }
 pub fn plan(route: Route) -> Plan {
   claim result.stranded.size == route.stops.size
   claim is_last_of_fewest(result.stranded, result.start)
+  claim are_true_averages(result.stranded, route)
+  claim forecast.is_true_forecast(result.tallies, route, result.start)
+
+  // Wherever else it joined, at least as many people would be stranded.
+  claim every other in 0..route.stops.size {
+    not stranded_question(route, other)
+      .answer()
+      .is_below(stranded_question(route, result.start).answer())
+  }
 
   stranded = stranded_by_start(route)
   start = best_start(stranded)
+  prove every other in 0..route.stops.size {
+    not stranded_question(route, other).answer().is_below(stranded_question(route, start).answer())
+  } by {
+    ratio.same_order(
+      stranded[other].value(),
+      stranded[start].value(),
+      stranded_question(route, other).answer(),
+      stranded_question(route, start).answer(),
+    )
+  }
+
   tallies = forecast.follow(route, start)
   if forecast.stranded(tallies).compare(stranded[start]) != 0 {
     panic("the forward and backward passes disagree about the best start")
   }
 
   Plan { stranded, start, tallies }
+}
+
+// Each start's average is the one from playing out every night with the relief bus joining there.
+pub spec fn are_true_averages(stranded: [Fraction], route: Route) -> Bool {
+  every start, average in stranded {
+    average.value().same_as(stranded_question(route, start).answer())
+  }
 }
 
 // No start strands fewer people than this one, and every later start strands more.
@@ -59,13 +90,46 @@ fn best_start(stranded: [Fraction]) -> Size {
 
 fn stranded_by_start(route: Route) -> List<Fraction> {
   claim result.size == route.stops.size
+  claim are_true_averages(result, route)
 
   outlooks = outlooks_on_joining(route)
   var bus = Buses.empty(), already_left = Fraction.whole(0), stranded = List<Fraction>()
   for at, stop in route.stops {
-    stranded.push(already_left.add(outlooks[at].average(bus)))
+    invariant stranded.size == at and are_true_averages(stranded, route)
+    invariant bus.loads.fullest.fits(route.capacity)
+    invariant every start in at..route.stops.size {
+      is_on_course(stranded_question(route, start), at, already_left, bus)
+    }
+
+    spec (left_before, arriving) = (already_left, bus)
+    still_to_come = outlooks[at].average(bus)
+    stranded.push(already_left.add(still_to_come))
+    proof on_joining(
+      stranded_question(route, at),
+      at,
+      already_left,
+      bus,
+      outlooks[at],
+      still_to_come,
+      stranded[at],
+    )
+
     tally = bus.call_at(stop, route.capacity_alone())
     already_left = already_left.add(tally.per_night(tally.left))
+    prove every start in at + 1..route.stops.size {
+      is_on_course(stranded_question(route, start), at + 1, already_left, bus)
+    } by {
+      question = stranded_question(route, start)
+      prove forecast.is_step(question, at, stop, route.capacity_alone(), arriving, tally, bus)
+      ratio.moved_across(
+        question.answer(),
+        left_before.value(),
+        arriving.ahead(question, at),
+        tally.average(:left),
+        already_left.value(),
+        bus.ahead(question, at + 1),
+      )
+    }
   }
 
   stranded
@@ -75,7 +139,14 @@ fn stranded_by_start(route: Route) -> List<Fraction> {
 // over so many equally likely nights.
 type Outlook { stranded: Grid, nights: Nat }
 
+spec fn Outlook.is_true(self, question: Question, at: Int) -> Bool {
+  opaque
+  alighting.are_costs_on_arrival(@stranded, @nights.value(), question, at)
+}
+
 fn Outlook.average(self, buses: Buses) -> Fraction {
+  claim is_average(result, self, buses)
+
   Fraction {
     numerator: @stranded.weighted_sum(buses.loads),
     denominator: @nights.mul(buses.nights),
@@ -84,34 +155,116 @@ fn Outlook.average(self, buses: Buses) -> Fraction {
 
 // The outlook at each stop, if the relief bus arrives there empty.
 fn outlooks_on_joining(route: Route) -> List<Outlook> {
+  claim result.size == route.stops.size
+  claim every at, outlook in result { outlook.is_true(stranded_question(route, at), at) }
+
   var fullest: List<Load> = [Load { main: 0, relief: 0 }]
   for at, stop in route.stops {
+    invariant fullest.size == at + 1 and every load in fullest { load.fits(route.capacity) }
+
     fullest.push(stop.fullest_leaving(fullest[at], route.capacity))
   }
 
   var outlook = Outlook { stranded: Grid.zeros(fullest[route.stops.size]), nights: nat(1) }
   var on_joining = List<Outlook>()
   for at, stop in reverse route.stops {
+    invariant every start in 0..at { outlook.is_true(stranded_question(route, start), at) }
+    invariant on_joining.size == route.stops.size - at
+    invariant every back, found in on_joining {
+      start = route.stops.size - 1 - back
+      found.is_true(stranded_question(route, start), start)
+    }
+
+    spec leaving = outlook
     outlook = outlook.before(stop, fullest[at], route.capacity)
-    on_joining.push(Outlook { stranded: outlook.stranded.without_relief(), nights: outlook.nights })
+    prove every start in 0..=at { outlook.is_true(stranded_question(route, start), at) } by {
+      prove leaving.leads_on(stranded_question(route, start), at, stop, route.capacity)
+    }
+
+    on_joining.push(outlook.without_relief())
   }
 
   on_joining.reverse()
   on_joining
 }
 
+fn Outlook.without_relief(self) -> Outlook {
+  claim every question: Question {
+    every at in 0..question.route.stops.size {
+      if @is_true(question, at) { result.is_true(question, at) }
+    }
+  }
+
+  Outlook { stranded: @stranded.without_relief(), nights: @nights }
+}
+
 // Turns the outlook on leaving this stop into the one on arriving at it.
 fn Outlook.before(self, stop: Stop, fullest_arriving: Load, capacity: Load) -> Outlook {
+  claim every question: Question {
+    every at in 0..question.route.stops.size {
+      if @leads_on(question, at, stop, capacity)
+          and fullest_arriving.fits(question.route.capacity) {
+        result.is_true(question, at)
+      }
+    }
+  }
+
   stranded = Grid.filled_by(fullest_arriving, load => @before_boarding(load, stop, capacity))
-  Outlook {
+  prove @is_before_boarding(stranded, stop.queues, capacity)
+  arriving = Outlook {
     stranded: alighting.costs_before(stranded, stop.rider),
     nights: @nights.mul(stop.total_odds()).mul(alighting.scale(fullest_arriving, stop.rider)),
   }
+
+  prove every question: Question {
+    every at in 0..question.route.stops.size {
+      if @leads_on(question, at, stop, capacity)
+          and fullest_arriving.fits(question.route.capacity) {
+        arriving.is_true(question, at)
+      }
+    }
+  } by {
+    @costs_on_boarding(stranded, question, at, stop, capacity)
+    unfold alighting.carries_back(
+      question,
+      at,
+      @nights.value(),
+      stop.rider,
+      stranded,
+      arriving.stranded,
+    )
+    prove alighting.carries_back(
+      question,
+      at,
+      @nights.value(),
+      stop.rider,
+      stranded,
+      arriving.stranded,
+    )
+  }
+
+  arriving
+}
+
+// The question is how many are stranded, and this is its outlook on leaving the stop.
+spec fn Outlook.leads_on(self, question: Question, at: Int, stop: Stop, capacity: Load) -> Bool {
+  question.figure is :left
+    and question.stop is none
+    and question.calls_at(at, stop, capacity)
+    and @is_true(question, at + 1)
 }
 
 fn Outlook.before_boarding(self, load: Load, stop: Stop, capacity: Load) -> Nat {
+  claim @is_cost_of_queues(result.value(), stop.queues, capacity, load.main, load.relief)
+
   var left_here = Nat.zero(), left_later = Nat.zero()
-  for queue in stop.queues {
+  for at, queue in stop.queues {
+    invariant left_here.value()
+      == Figure.left.over_queues(stop.queues[..at], capacity, load.main, load.relief)
+    invariant left_later.value()
+      == @after_queues(stop.queues[..at], capacity, load.main, load.relief)
+    invariant @covers(stop.queues[..at], capacity, load.main, load.relief)
+
     boarding = board(load, capacity, queue.people)
     left_here = left_here.add(nat(boarding.left).mul(queue.odds))
     left_later = left_later.add(@stranded.at(boarding.load).mul(queue.odds))
