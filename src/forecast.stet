@@ -247,7 +247,34 @@ pub fn follow(route: Route, relief_start: Size?) -> List<Tally> {
 pub fn stranded(tallies: [Tally]) -> Fraction {
   claim result.value().same_as(total(tallies, :left))
 
-  averages = tallies.map(tally => tally.per_night(tally.left))
-  prove averages.map(average => average.value()) == tallies.map(tally => tally.average(:left))
+  added_up(tallies, :left)
+}
+
+// The averages for the whole route.
+pub type Totals {
+  pub readonly waiting: Fraction,
+  pub readonly boarded: Fraction,
+  pub readonly left: Fraction,
+}
+  // Expected boardings plus expected people left equal expected people waiting.
+  claim @boarded.value().plus(@left.value()).same_as(@waiting.value())
+
+pub fn Totals.of(tallies: [Tally]) -> Totals {
+  claim result.waiting.value().same_as(total(tallies, :waiting))
+  claim result.boarded.value().same_as(total(tallies, :boarded))
+  claim result.left.value().same_as(total(tallies, :left))
+
+  waiting = added_up(tallies, :waiting)
+  boarded = added_up(tallies, :boarded)
+  left = added_up(tallies, :left)
+  proof totals_balance(tallies, waiting.value(), boarded.value(), left.value())
+  Totals { waiting, boarded, left }
+}
+
+fn added_up(tallies: [Tally], figure: Figure) -> Fraction {
+  claim result.value().same_as(total(tallies, figure))
+
+  averages = tallies.map(tally => tally.per_night(tally.counted(figure)))
+  prove averages.map(average => average.value()) == tallies.map(tally => tally.average(figure))
   fraction.sum(averages)
 }

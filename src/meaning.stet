@@ -1,5 +1,5 @@
 // What each figure in the report means, written from SPEC.md for claims to use. It goes through
-// every possible night, one person at a time. Nothing here is built into the program.
+// every possible night, one person at a time. Only `Figure` is built into the program.
 //
 // To keep to whole numbers, it counts equally likely nights. At each stop a lot is drawn for every
 // place on both buses, taken or not, and one for the queue.

@@ -1,7 +1,7 @@
 // Writes the forecast for a supervisor to read.
 import printf
 import unicode
-import ./forecast
+import ./forecast { Totals }
 import ./fraction { Fraction, nat }
 import ./relief { Plan }
 import ./route { Route }
@@ -90,13 +90,11 @@ fn stops_table(
     rows.push(row)
   }
 
-  totals = [
-    fraction.sum(tallies.map(tally => tally.per_night(tally.waiting))),
-    fraction.sum(tallies.map(tally => tally.per_night(tally.boarded))),
-    forecast.stranded(tallies),
-  ]
+  totals = Totals.of(tallies)
   label: List<Text> = ["", "Whole route", ""]
-  rows.push(label + totals.map(total => precision.people(total)))
+  rows.push(
+    label + [totals.waiting, totals.boarded, totals.left].map(total => precision.people(total))
+  )
   aligned(rows)
 }
 

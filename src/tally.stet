@@ -84,10 +84,29 @@ pub fn Tally.add(edit self, other: Tally, times: Nat) {
   @relief_load = @relief_load.add(other.relief_load.mul(times))
 }
 
+pub fn Tally.counted(self, figure: Figure) -> read Nat {
+  claim result.value() == @count(figure)
+
+  match figure {
+    :someone_left => @bad_nights
+    :waiting => @waiting
+    :boarded => @boarded
+    :left => @left
+    :main_load => @main_load
+    :relief_load => @relief_load
+  }
+}
+
 // Turns one of the tally's counts into a chance or an average.
 pub fn Tally.per_night(self, count: Nat) -> Fraction {
+  claim result.value() == Ratio { above: count.value(), below: @nights.value() }
+
   Fraction { numerator: count, denominator: @nights }
 }
 
 // The chance that at least one person is left.
-pub fn Tally.risk(self) -> Fraction { @per_night(@bad_nights) }
+pub fn Tally.risk(self) -> Fraction {
+  claim result.value() == @average(:someone_left)
+
+  @per_night(@bad_nights)
+}

@@ -259,3 +259,41 @@ proof fn answers_every_question(tallies: [Tally], route: Route, relief_start: Si
 
   claim is_true_forecast(tallies, route, relief_start)
 }
+
+proof fn totals_share_a_denominator(tallies: [Tally]) {
+  spec (waiting, boarded, left) =
+    (total(tallies, :waiting), total(tallies, :boarded), total(tallies, :left))
+  claim boarded.below == waiting.below and left.below == waiting.below
+  claim boarded.above + left.above == waiting.above
+
+  if tallies.size > 0 {
+    totals_share_a_denominator(tallies[..tallies.size - 1])
+    total_with_last(tallies, :waiting)
+    total_with_last(tallies, :boarded)
+    total_with_last(tallies, :left)
+  }
+}
+
+proof fn total_with_last(tallies: [Tally], figure: Figure) {
+  spec last = tallies.size - 1
+
+  require last >= 0
+
+  claim total(tallies, figure) == total(tallies[..last], figure).plus(tallies[last].average(figure))
+
+  prove tallies.map(tally => tally.average(figure))[..last]
+    == tallies[..last].map(tally => tally.average(figure))
+}
+
+proof fn totals_balance(tallies: [Tally], waiting: Ratio, boarded: Ratio, left: Ratio) {
+  require waiting.same_as(total(tallies, :waiting)),
+    boarded.same_as(total(tallies, :boarded)),
+    left.same_as(total(tallies, :left))
+  claim boarded.plus(left).same_as(waiting)
+
+  totals_share_a_denominator(tallies)
+  both = total(tallies, :boarded).plus(total(tallies, :left))
+  ratio.same_sums(boarded, left, total(tallies, :boarded), total(tallies, :left))
+  ratio.same_through(boarded.plus(left), both, total(tallies, :waiting))
+  ratio.same_through(boarded.plus(left), total(tallies, :waiting), waiting)
+}
