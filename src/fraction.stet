@@ -158,6 +158,8 @@ pub fn sum(fractions: [Fraction]) -> Fraction {
 // Writes it in lowest terms, as in 7/4 or 2.
 pub fn Fraction.exact(self) -> Text {
   claim is_written_exactly(@value(), result)
+  claim if result == "0" { @is_zero() }
+  claim not result.has('.')
 
   reduced = @in_lowest_terms()
   prove reduced.value().same_as(@value())

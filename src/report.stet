@@ -2,7 +2,7 @@
 import printf
 import unicode
 import ./forecast { Totals }
-import ./fraction { Fraction, nat }
+import ./fraction { Fraction, is_less, is_written_exactly, is_written_rounded, nat }
 import ./relief { Plan }
 import ./route { Route }
 import ./tally { Tally }
@@ -98,19 +98,35 @@ fn stops_table(
   aligned(rows)
 }
 
-// Of stops that tie, it names the first.
 fn worst_stop(route: Route, tallies: [Tally], precision: Precision) -> Text {
-  var worst: Size = 0
-  for at, tally in tallies {
-    if tally.risk().compare(tallies[worst].risk()) > 0 { worst = at }
-  }
-
+  worst = first_highest(tallies.map(tally => tally.risk()))
   risk = tallies[worst].risk()
   if risk.is_zero() {
     return "Nobody is ever left behind, so no relief bus is needed.\n"
   }
 
   "The risk is highest at {stop_label(route, worst)}: {precision.chance(risk)}.\n"
+}
+
+// Of risks that tie, it picks the first.
+fn first_highest(risks: [Fraction]) -> Size {
+  require risks.size > 0
+  claim is_first_of_highest(risks, result)
+
+  var highest: Size = 0
+  for at in 1..risks.size {
+    invariant is_first_of_highest(risks[..at], highest)
+
+    if risks[at].compare(risks[highest]) > 0 { highest = at }
+  }
+
+  highest
+}
+
+spec fn is_first_of_highest(risks: [Fraction], at: Int) -> Bool {
+  0 <= at < risks.size
+    and (every other in risks { not is_less(risks[at], other) })
+    and every earlier in risks[..at] { is_less(earlier, risks[at]) }
 }
 
 // It has the stop's number, since a route may call at the same place twice.
@@ -126,6 +142,13 @@ fn aligned(rows: [List<Text>]) -> Text {
 
 // A bare 0 always means nobody, ever.
 fn Precision.people(self, average: Fraction) -> Text {
+  claim if result == "0" { average.is_zero() }
+  claim result != "0.000"
+  claim if self is :exact { is_written_exactly(average.value(), result) }
+  claim if self is :rounded and not average.is_zero() {
+    is_written_rounded(average.value(), 3, if result == "<0.001" { "0.000" } else { result })
+  }
+
   if self is :exact or average.is_zero() { return average.exact() }
   rounded = average.to_fixed(3)
   if rounded == "0.000" { "<0.001" } else { rounded }
@@ -133,6 +156,29 @@ fn Precision.people(self, average: Fraction) -> Text {
 
 // Rounding never turns a chance into an impossibility or a certainty.
 fn Precision.chance(self, chance: Fraction) -> Text {
+  spec number = chance.value()
+  claim if self is :exact { is_written_exactly(number, result) }
+
+  claim if self is :rounded {
+    (result == "0%") == chance.is_zero()
+      and (result == "100%") == (number.above == number.below)
+      and result != "0.00%"
+      and result != "100.00%"
+  }
+
+  claim if self is :rounded and 0 < number.above < number.below {
+    digits = if result == "<0.01%" {
+      "0.00"
+    } else if result == ">99.99%" {
+      "100.00"
+    } else {
+      result.trim_suffix("%")
+    }
+
+    result.ends_with("%") and is_written_rounded(number.times(100), 2, digits)
+  }
+
+  proof chance.numerator.equals_by_value(chance.denominator)
   if self is :exact { return chance.exact() }
   if chance.is_zero() { return "0%" }
   if chance.numerator == chance.denominator { return "100%" }
