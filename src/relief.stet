@@ -38,6 +38,11 @@ pub fn plan(route: Route) -> Plan {
       .is_below(stranded_question(route, result.start).answer())
   }
 
+  // Sending it never strands more people than not sending it.
+  claim not stranded_question(route, none)
+    .answer()
+    .is_below(stranded_question(route, result.start).answer())
+
   stranded = stranded_by_start(route)
   start = best_start(stranded)
   prove every other in 0..route.stops.size {
@@ -51,6 +56,7 @@ pub fn plan(route: Route) -> Plan {
     )
   }
 
+  proof beats_none(route, start)
   tallies = forecast.follow(route, start)
   if forecast.stranded(tallies).compare(stranded[start]) != 0 {
     panic("the forward and backward passes disagree about the best start")

@@ -94,3 +94,107 @@ pub proof fn Question.either_bus_first(
     @either_bus_first(at, main_staying + 1, main_deciding - 1, staying, deciding)
   }
 }
+
+// The two questions differ only in that the first has a relief bus, which joins at the last stop.
+spec fn is_last_start_and_none(helped: Question, alone: Question) -> Bool {
+  helped == stranded_question(alone.route, alone.route.stops.size - 1)
+    and alone == stranded_question(alone.route, none)
+}
+
+pub proof fn last_start_does_no_harm(route: Route) {
+  spec helped = stranded_question(route, route.stops.size - 1)
+  spec alone = stranded_question(route, none)
+  claim not alone.answer().is_below(helped.answer())
+
+  same_nights(helped, alone, 0)
+  no_more_on_arrival(helped, alone, 0, 0, 0)
+}
+
+proof fn same_nights(a: Question, b: Question, at: Int) {
+  require a.route == b.route, at >= 0
+  decreases a.route.stops.size - at
+  claim a.nights_from(at) == b.nights_from(at)
+
+  if at < a.route.stops.size { same_nights(a, b, at + 1) }
+}
+
+proof fn no_more_on_arrival(helped: Question, alone: Question, at: Int, main: Int, relief: Int) {
+  require is_last_start_and_none(helped, alone), at >= 0
+  decreases (alone.route.stops.size - at, 2, 0)
+  claim helped.on_arrival(at, main, relief) <= alone.on_arrival(at, main, relief)
+
+  unfold helped.on_arrival(at, main, relief)
+  unfold alone.on_arrival(at, main, relief)
+  if at < alone.route.stops.size { no_more_getting_off(helped, alone, at, 0, main, 0, relief) }
+}
+
+proof fn no_more_getting_off(
+  helped: Question,
+  alone: Question,
+  at: Int,
+  main_staying: Int,
+  main_deciding: Int,
+  staying: Int,
+  deciding: Int,
+) {
+  require is_last_start_and_none(helped, alone), 0 <= at < alone.route.stops.size, staying >= 0
+  decreases (alone.route.stops.size - at, 1, max(main_deciding, 0) + max(deciding, 0))
+  claim helped.getting_off(at, main_staying, main_deciding, staying, deciding)
+    <= alone.getting_off(at, main_staying, main_deciding, staying, deciding)
+
+  unfold helped.getting_off(at, main_staying, main_deciding, staying, deciding)
+  unfold alone.getting_off(at, main_staying, main_deciding, staying, deciding)
+  if main_deciding > 0 {
+    no_more_getting_off(helped, alone, at, main_staying, main_deciding - 1, staying, deciding)
+    no_more_getting_off(helped, alone, at, main_staying + 1, main_deciding - 1, staying, deciding)
+  } else if deciding > 0 {
+    no_more_getting_off(helped, alone, at, main_staying, 0, staying, deciding - 1)
+    no_more_getting_off(helped, alone, at, main_staying, 0, staying + 1, deciding - 1)
+  } else {
+    no_more_with_any_of(helped, alone, alone.route.stops[at].queues, at, main_staying, staying)
+  }
+}
+
+proof fn no_more_with_any_of(
+  helped: Question,
+  alone: Question,
+  queues: [Queue],
+  at: Int,
+  main: Int,
+  relief: Int,
+) {
+  require is_last_start_and_none(helped, alone), 0 <= at < alone.route.stops.size
+  decreases (alone.route.stops.size - at, 0, queues.size)
+  claim helped.with_any_of(queues, at, main, relief) <= alone.with_any_of(queues, at, main, relief)
+
+  if queues.last() is some(queue) {
+    (more, less) =
+      (capacity_at(alone.route, helped.relief_start, at), capacity_at(alone.route, none, at))
+    with_help = one_by_one(main, relief, more, queue.people)
+    outcome = one_by_one(main, relief, less, queue.people)
+    no_more_with_any_of(helped, alone, queues[..queues.size - 1], at, main, relief)
+    same_nights(helped, alone, at + 1)
+    more_room_leaves_no_more(main, relief, more, less, queue.people)
+    no_more_on_arrival(helped, alone, at + 1, outcome.main, outcome.relief)
+    prove helped.on_arrival(at + 1, with_help.main, with_help.relief)
+        <= alone.on_arrival(at + 1, outcome.main, outcome.relief) by {
+      cases at + 1 < alone.route.stops.size
+    }
+  }
+}
+
+proof fn more_room_leaves_no_more(main: Int, relief: Int, more: Load, less: Load, waiting: Int) {
+  require more.main == less.main, more.relief >= less.relief
+
+  spec (roomy, tight) =
+    (one_by_one(main, relief, more, waiting), one_by_one(main, relief, less, waiting))
+
+  decreases waiting
+
+  claim roomy.main == tight.main and roomy.left + roomy.relief == tight.left + tight.relief
+  claim roomy.left <= tight.left
+
+  if waiting > 0 {
+    more_room_leaves_no_more(main, relief, more, less, waiting - 1)
+  }
+}

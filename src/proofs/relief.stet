@@ -126,3 +126,13 @@ proof fn Outlook.costs_on_boarding(
     @later_stops_agree(question, at + 1, stop.queues, capacity, main, relief)
   }
 }
+
+proof fn beats_none(route: Route, start: Size) {
+  spec chosen = stranded_question(route, start).answer()
+
+  require not stranded_question(route, route.stops.size - 1).answer().is_below(chosen)
+
+  claim not stranded_question(route, none).answer().is_below(chosen)
+
+  meaning.last_start_does_no_harm(route)
+}
