@@ -41,6 +41,14 @@ test "the largest capacity, or the largest queue, takes no longer than a small o
 }
 
 test "every figure is the one from playing out every night" (small: SmallRoute) {
+  expect_modeled_figures(small)
+}
+
+test "so is every figure on the model's busiest route" {
+  expect_modeled_figures(model.busiest_route())
+}
+
+fn expect_modeled_figures(small: SmallRoute) {
   route = route_file.parse(small.file())
   expect follow(route, none).map(figures) == small.play(none).map(stop => stop.exact())
   for start in 0..small.stops.size {

@@ -1,76 +1,165 @@
 // A slow and obvious model, written from SPEC.md. It plays out every possible night on a small
 // route, one person at a time, and calls none of the program's code.
+import big { Nat }
 
-type Few = Int where 0 <= it <= 3
-type Odds = Int where 1 <= it <= 3
-type People = Int where 0 <= it <= 6
+type Places = Int where 0 <= it <= 12
+type People = Int where 0 <= it <= 20
+type Odds = Int where 0 <= it <= 200
+type Thousandths = Int where 0 <= it <= 1000
 
-// Each rider gets off with a chance of `thirds_off` in 3. The two queues are `(people, odds)`.
-pub data SmallStop { thirds_off: Few, queues: [(People, Odds); 2] }
+// How a stop's chances are written: as in 3/8, 37.5% or 0.375.
+pub type Notation = ratios | percentages | decimals
 
-pub data SmallRoute { capacity: Few, relief: Few, stops: List<SmallStop> }
-  where relief < capacity and 1 <= stops.size <= 3
+fn Notation.write(self, part: Int, whole: Int) -> Text {
+  match self {
+    :ratios => "{part}/{whole}"
+    :percentages => "{part / 10}.{part % 10}%"
+    :decimals => "{part / 1000}.{(part % 1000).zero_pad(3)}"
+  }
+}
+
+// The queues are `(people, odds)`. In ratios, riders get off at odds of `off` to `on + 1`, or are
+// sure to if there's no `on`. The other notations count in thousandths.
+pub data SmallStop {
+  off: Thousandths,
+  on: Odds?,
+  queues: List<(People, Odds)>,
+  has_whole_odds: Bool,
+  notation: Notation,
+} where 1 <= queues.size <= 5
+
+// Each rider gets off on this many nights out of that many.
+fn SmallStop.chance_off(self) -> (Int, Int) {
+  if @notation is not :ratios { return (@off, 1000) }
+  if @on is some(on) { (@off, @off + on + 1) } else { (1, 1) }
+}
+
+// The last queue always has some chance, and takes what's left if they have to add up to 1,000.
+fn SmallStop.odds(self) -> List<(Int, Int)> {
+  var queues = @queues.map(((people, odds)) => (Int(people), Int(odds)))
+  others = queues[..queues.size - 1].sum(((_, odds)) => odds)
+  edit last = queues[queues.size - 1]
+  last.1 = if @has_whole_odds or @notation is :ratios { max(last.1, 1) } else { 1000 - others }
+  queues
+}
+
+fn SmallStop.line(self, name: Str) -> Text {
+  (off, out_of) = @chance_off()
+  all_odds = @odds().sum(((_, odds)) => odds)
+  waiting = @odds().map(((people, odds)) => {
+    if not @has_whole_odds { return "{people}:{@notation.write(odds, all_odds)}" }
+    if odds == 1 { "{people}" } else { "{people}:{odds}" }
+  })
+
+  "stop {name} | off {@notation.write(off, out_of)} | waiting {waiting.join(" ")}\n"
+}
+
+// With no `relief`, the file leaves that line out.
+pub data SmallRoute { capacity: Places, relief: Places?, stops: List<SmallStop> }
+  where (relief else 0) < capacity and 1 <= stops.size <= 8
+
+pub fn SmallRoute.relief_capacity(self) -> Int { @relief else (@capacity / 2) }
 
 pub fn SmallRoute.file(self) -> Text {
-  var text = "capacity {@capacity}\nrelief {@relief}\n"
-  for at, stop in @stops {
-    waiting = stop.queues.map(((people, odds)) => "{people}:{odds}").join(" ")
-    text.add("stop S{at + 1} | off {stop.thirds_off}/3 | waiting {waiting}\n")
-  }
-
+  var text = "capacity {@capacity}\n"
+  if @relief is some(relief) { text.add("relief {relief}\n") }
+  for at, stop in @stops { text.add(stop.line("S{at + 1}")) }
   text
 }
 
-pub data Ratio { above: Int = 0, below: Int = 1 }
+// Generated routes lean toward small ones. This has the most stops, places and queues, and both
+// buses can fill.
+pub fn busiest_route() -> SmallRoute {
+  stops = List.filled_by(8, at => SmallStop {
+    off: 137 + 61 * at,
+    on: 200 - 9 * at,
+    queues: [(at, 23), (0, 9 * at), (17 - at, 41), (6, 1), (20, 3)],
+    has_whole_odds: at % 4 == 3,
+    notation: Notation.all[at % 3],
+  })
 
-fn ratio(above: Int, below: Int) -> Ratio {
-  common = above.gcd(below)
-  Ratio { above: above / common, below: below / common }
+  SmallRoute { capacity: 12, relief: 7, stops }
 }
 
-fn Ratio.times(self, above: Int, below: Int) -> Ratio { ratio(@above * above, @below * below) }
+fn whole(number: Int) -> Nat { Nat.from_u64(u64(number)) }
 
-fn Ratio.plus(self, other: Ratio) -> Ratio {
-  below = @below / @below.gcd(other.below) * other.below
-  ratio(@above * (below / @below) + other.above * (below / other.below), below)
+pub data Ratio { above: Nat = whole(0), below: Nat = whole(1) }
+
+fn ratio(above: Nat, below: Nat) -> Ratio {
+  common = above.gcd(below)
+  Ratio { above: divided(above, common), below: divided(below, common) }
+}
+
+fn divided(number: Nat, factor: Nat) -> Nat {
+  (number.div_rem(factor) else panic("no factor is zero")).quotient
+}
+
+pub fn Ratio.plus(self, other: Ratio) -> Ratio {
+  ratio(@above.mul(other.below).add(other.above.mul(@below)), @below.mul(other.below))
+}
+
+pub fn Ratio.minus(self, other: Ratio) -> Ratio {
+  gap = @above.mul(other.below).checked_sub(other.above.mul(@below)) else panic("it's negative")
+  ratio(gap, @below.mul(other.below))
 }
 
 pub fn Ratio.is_below(self, other: Ratio) -> Bool {
-  i128(@above) * other.below < i128(other.above) * @below
+  @above.mul(other.below).compare(other.above.mul(@below)) < 0
 }
 
 pub fn Ratio.exact(self) -> Text {
-  if @below == 1 { "{@above}" } else { "{@above}/{@below}" }
+  if @below == whole(1) { "{@above}" } else { "{@above}/{@below}" }
 }
 
-// One way that the night could have gone so far, and what happened at its latest stop.
+// How a night could stand so far, and what happened at its latest stop.
 data Night {
-  chance: Ratio = Ratio { above: 1 },
   loads: [Int; 2] = [0, 0],
+  deciding: Int = 0,  // riders who have yet to say whether they'll get off
   waiting: Int = 0,
   boarded: Int = 0,
   left: Int = 0,
 }
 
-fn ways_to_get_off(night: Night, stop: SmallStop) -> List<Night> {
-  var nights: List<Night> = [night]
-  for bus in 0..2 {
-    for _ in 0..night.loads[bus] { nights = nights.flat_map(way => one_decides(way, bus, stop)) }
+// On how many equally likely nights things stand each way. Counting those that stand alike together
+// is what lets the model reach longer routes.
+type Nights = Map<Night, Nat>
+
+// Replaces each night with the ways in which it could go on, each of which has its odds.
+fn branch(nights: Nights, ways: fn(Night) -> List<(Night, Int)>) -> Nights {
+  var next = Nights()
+  for night, count in nights {
+    for (way, odds) in ways(night) {
+      edit total = next.get_or_insert(way, whole(0))
+      total = total.add(count.mul(whole(odds)))
+    }
+  }
+
+  next
+}
+
+fn get_off(arriving: Nights, stop: SmallStop, bus: Int) -> Nights {
+  var nights =
+    branch(arriving, night => [(Night { loads: night.loads, deciding: night.loads[bus] }, 1)])
+  while nights.any((night, _) => night.deciding > 0) {
+    nights = branch(nights, night => one_decides(night, stop, bus))
   }
 
   nights
 }
 
-fn one_decides(night: Night, bus: Int, stop: SmallStop) -> List<Night> {
-  var gets_off = Night { ..night, chance: night.chance.times(stop.thirds_off, 3) }
+fn one_decides(night: Night, stop: SmallStop, bus: Int) -> List<(Night, Int)> {
+  (off, out_of) = stop.chance_off()
+  if night.deciding == 0 { return [(night, out_of)] }
+
+  stays_on = Night { ..night, deciding: night.deciding - 1 }
+  var gets_off = stays_on
   gets_off.loads[bus] -= 1
-  [gets_off, Night { ..night, chance: night.chance.times(3 - stop.thirds_off, 3) }]
+  [(gets_off, off), (stays_on, out_of - off)]
 }
 
-fn ways_to_board(night: Night, stop: SmallStop, capacities: [Int; 2]) -> List<Night> {
-  all_odds = stop.queues[0].1 + stop.queues[1].1
-  stop.queues.map(((waiting, odds)) => {
-    var next = Night { chance: night.chance.times(odds, all_odds), loads: night.loads, waiting }
+fn ways_to_board(night: Night, stop: SmallStop, capacities: [Int; 2]) -> List<(Night, Int)> {
+  stop.odds().map(((waiting, odds)) => {
+    var next = Night { loads: night.loads, waiting }
     for _ in 0..waiting {
       if [0, 1].first_where(bus => next.loads[bus] < capacities[bus]) is some(with_room) {
         next.loads[with_room] += 1
@@ -80,14 +169,18 @@ fn ways_to_board(night: Night, stop: SmallStop, capacities: [Int; 2]) -> List<Ni
       }
     }
 
-    next
+    (next, odds)
   })
 }
 
-fn average(nights: [Night], count: fn(Night) -> Int) -> Ratio {
-  var total = Ratio {}
-  for night in nights { total = total.plus(night.chance.times(count(night), 1)) }
-  total
+fn average(nights: Nights, figure: fn(Night) -> Int) -> Ratio {
+  var total = whole(0), all_nights = whole(0)
+  for night, count in nights {
+    total = total.add(count.mul(whole(figure(night))))
+    all_nights = all_nights.add(count)
+  }
+
+  ratio(total, all_nights)
 }
 
 pub data Figures {
@@ -104,12 +197,12 @@ pub fn Figures.exact(self) -> List<Text> {
 }
 
 pub fn SmallRoute.play(self, relief_start: Size?) -> List<Figures> {
-  var nights: List<Night> = [Night {}], capacities: [Int; 2] = [@capacity, 0]
+  var nights = Map.of_pairs([(Night {}, whole(1))]), capacities: [Int; 2] = [@capacity, 0]
   var figures = List<Figures>()
   for at, stop in @stops {
-    if relief_start == at { capacities[1] = @relief }
-    nights = nights.flat_map(night => ways_to_get_off(night, stop))
-    nights = nights.flat_map(night => ways_to_board(night, stop, capacities))
+    if relief_start == at { capacities[1] = @relief_capacity() }
+    for bus in 0..2 { nights = get_off(nights, stop, bus) }
+    nights = branch(nights, night => ways_to_board(night, stop, capacities))
     figures.push(Figures {
       risk: average(nights, night => min(night.left, 1)),
       waiting: average(nights, night => night.waiting),
