@@ -1,3 +1,4 @@
+import ./model { Figures, SmallRoute }
 import ./route_file
 
 fn number(text: Str) -> Fraction {
@@ -36,4 +37,77 @@ test "no relief bus is placed if it has no room" {
   buses = each("capacity 1", "capacity 4\nrelief 0")
   expect rounded_report("{buses}\nstop A | off 0 | waiting 5")
     .ends_with("\nNo relief bus was tried, since its capacity is 0.\n")
+}
+
+// The words of each table's rows, without its heading.
+fn printed_tables(report: Str) -> List<List<Text>> {
+  tables = report.split_text("\n\n").filter(paragraph => paragraph.starts_with("#"))
+  tables.map(printed => printed.lines()[1..].map(line => line.words().list().join(" ")))
+}
+
+fn modeled_stops(stops: [Figures], columns: Size) -> List<Text> {
+  var rows = List<Text>(), waiting = model.Ratio {}, boarded = model.Ratio {}, left = model.Ratio {}
+  for at, stop in stops {
+    rows.push("{at + 1} S{at + 1} {stop.exact()[..columns].join(" ")}")
+    waiting = waiting.plus(stop.waiting)
+    boarded = boarded.plus(stop.boarded)
+    left = left.plus(stop.left)
+  }
+
+  rows.push("Whole route {waiting.exact()} {boarded.exact()} {left.exact()}")
+  rows
+}
+
+fn modeled_starts(stranded: [model.Ratio], best: Size, alone: model.Ratio) -> List<Text> {
+  var rows = List<Text>()
+  for at, people in stranded {
+    mark = if at == best { " <- here" } else { "" }
+    rows.push("{at + 1} S{at + 1} {people.exact()} {people.minus(stranded[best]).exact()}{mark}")
+  }
+
+  rows.push("No relief bus {alone.exact()} {alone.minus(stranded[best]).exact()}")
+  rows
+}
+
+// The claims stop at the figures, so this checks that each is printed in its own place.
+fn expect_modeled_report(small: SmallRoute) {
+  report = write(route_file.parse(small.file()), :exact)
+  (alone, stranded_alone) = (small.play(none), small.stranded(none))
+  if stranded_alone.above.is_zero() {
+    expect printed_tables(report) == [modeled_stops(alone, 5)]
+    expect report.ends_with("so no relief bus is needed.\n")
+    return
+  }
+
+  worst = alone.find_where(stop => not alone.any(other => stop.risk.is_below(other.risk)))
+    else panic("some risk is the highest")
+  expect report.contains(
+    "highest at stop {worst + 1}, S{worst + 1}: {alone[worst].risk.exact()}.\n"
+  )
+  if small.relief_capacity() == 0 {
+    expect printed_tables(report) == [modeled_stops(alone, 5)]
+    return
+  }
+
+  stranded = List.filled_by(small.stops.size, start => small.stranded(start))
+  best = stranded.find_last_where(people => not stranded.any(other => other.is_below(people)))
+    else panic("some start is the best")
+  expect printed_tables(report) == [
+    modeled_stops(alone, 5),
+    modeled_starts(stranded, best, stranded_alone),
+    modeled_stops(small.play(best), 6),
+  ]
+  expect report.ends_with("""
+    The relief bus should join at stop {best + 1}, S{best + 1}.
+    That cuts the average number stranded from {stranded_alone.exact()} to {stranded[best].exact()}.
+
+    """)
+}
+
+test "the report has the model's figures, row by row" (small: SmallRoute) {
+  expect_modeled_report(small)
+}
+
+test "so does the report on the model's busiest route" {
+  expect_modeled_report(model.busiest_route())
 }
