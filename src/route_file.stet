@@ -146,15 +146,17 @@ fn parse_queue(word: Str) -> WrittenQueue {
 spec fn is_spelled(queue: WrittenQueue, word: [u8]) -> Bool {
   (people, after_colon) = word.cut(':')
   whole_in(people) == queue.people
+    and queue.is_chance == (whole_in(after_colon else "1") is none)
     and number_in(after_colon else "1") is some(odds)
     and queue.odds.value().same_as(odds)
 }
 
 fn parse_queues(words: [Str]) -> List<Queue> {
   claim if succeeds { is_in_proportion(result, possible(parse_each_queue(words))) }
+  claim if succeeds { adds_up(parse_each_queue(words)) }
 
   written = parse_each_queue(words)
-  total = fraction.sum(written.map(queue => queue.odds))
+  total = total_odds(written)
   if total.is_zero() { fail Problem.no_queues }
 
   // Chances that don't make a certainty are a slip, which scaling them would hide.
@@ -163,6 +165,24 @@ fn parse_queues(words: [Str]) -> List<Queue> {
   }
 
   with_whole_odds(possible(written))
+}
+
+fn total_odds(written: [WrittenQueue]) -> Fraction {
+  claim result.value().same_as(written_total(written))
+
+  all_odds = written.map(queue => queue.odds)
+  prove all_odds.map(odds => odds.value()) == written.map(queue => queue.odds.value())
+  fraction.sum(all_odds)
+}
+
+spec fn written_total(written: [WrittenQueue]) -> Ratio {
+  ratio.total(written.map(queue => queue.odds.value()))
+}
+
+// If any of the odds is written as a chance, they come to exactly 1.
+spec fn adds_up(written: [WrittenQueue]) -> Bool {
+  total = written_total(written)
+  total.above == total.below or not written.any(queue => queue.is_chance)
 }
 
 fn parse_each_queue(words: [Str]) -> List<WrittenQueue> {

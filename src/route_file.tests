@@ -48,6 +48,7 @@ test "a mistake in a line is refused, with that line's number" {
     ("capacity 4 0", :not_a_count("4 0")),
     ("relief -1", :not_a_count("-1")),
     ("relief 99999999999999999999", :count_too_large("99999999999999999999")),
+    ("capacity 72057594037927937", :count_too_large("72057594037927937")),  // 2^56 + 1
     ("stop A | waiting 1", :not_a_stop),
     ("stop | off 0 | waiting 1", :not_a_stop),
     ("stop A | waiting 1 | off 0", :not_a_stop),

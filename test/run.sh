@@ -32,3 +32,13 @@ expect_text err 'no such file or folder'
 
 expect_exit 0 "$PROGRAM" --help
 expect_text out usage
+
+expect_exit 2 "$PROGRAM" --exact
+expect_text err ROUTE
+
+# A report that can't be written isn't a success.
+if [ -w /dev/full ]; then
+  printf 'capacity 2\nstop Depot | off 0 | waiting 1 3\n' > route
+  expect_exit 3 sh -c '"$PROGRAM" route > /dev/full'
+  expect_text err 'the output is incomplete'
+fi
