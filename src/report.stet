@@ -101,10 +101,6 @@ fn stops_table(
 fn worst_stop(route: Route, tallies: [Tally], precision: Precision) -> Text {
   worst = first_highest(tallies.map(tally => tally.risk()))
   risk = tallies[worst].risk()
-  if risk.is_zero() {
-    return "Nobody is ever left behind, so no relief bus is needed.\n"
-  }
-
   "The risk is highest at {stop_label(route, worst)}: {precision.chance(risk)}.\n"
 }
 
