@@ -237,9 +237,6 @@ fn row_before(take costs: List<Nat>, rider: RiderOdds) -> List<Nat> {
   var arriving = List<Nat>()
   for load in 0..costs.size {
     invariant costs.size == fullest + 1 and arriving.size == load
-    invariant every done, cost in arriving {
-      cost.value() == ways(rider, fullest - done) * casteljau(old costs, rider, 0, done)
-    }
 
     invariant every n in 0..=fullest - load {
       costs[n].value() == casteljau(old costs, rider, n, load)
@@ -248,7 +245,6 @@ fn row_before(take costs: List<Nat>, rider: RiderOdds) -> List<Nat> {
     empty_places = fullest - load
     arriving.push(costs[0].mul(rider.total().pow(empty_places)))
     for staying in 0..empty_places {
-      invariant costs.size == fullest + 1
       invariant every n in 0..=empty_places {
         costs[n].value()
           == casteljau(old costs, rider, n, if n < staying { load + 1 } else { load })

@@ -142,6 +142,7 @@ pub fn sum(fractions: [Fraction]) -> Fraction {
   spec values = fractions.map(fraction => fraction.value())
   var total = Fraction.whole(0)
   for at, fraction in fractions {
+    // The denominators may differ, but the total so far is the same number.
     invariant total.value().same_as(ratio.total(values[..at]))
 
     spec before = total.value()
@@ -184,21 +185,16 @@ pub fn Fraction.to_fixed(self, places: Size) -> Text {
   digits = rounded.decimal().pad_start(places + 1, '0')
   proof {
     unpadded = decimal(rounded.value())
-    decimal_back(rounded.value())
     zeros_in_front(places + 1 - unpadded.char_count(), unpadded)
-    prove value_of_digits(digits, 10) == rounded.value()
   }
 
   point = digits.size - places
-  text = "{digits[..point]}.{digits[point..]}"
-  prove text[..point] + text[point + 1..] == digits
-  text
+  "{digits[..point]}.{digits[point..]}"
 }
 
 fn Fraction.nearest_whole(self) -> Nat {
   claim is_rounded_quotient(result.value(), @numerator.value(), @denominator.value(), :half_up)
 
-  prove power(2, 1) == 2
   Fraction {
     numerator: @numerator.shl(1).add(@denominator),
     denominator: @denominator.shl(1),

@@ -93,7 +93,6 @@ pub fn Grid.transposed(self) -> Grid {
   var swapped = Grid.zeros(Load { main: @fullest.relief, relief: @fullest.main })
   for relief, row in @rows {
     invariant swapped.total() == rows_total(@rows[..relief])
-    invariant swapped.is_transpose_up_to(self, 0, relief)
 
     for main, cell in row {
       invariant swapped.total() == rows_total(@rows[..relief]) + row_total(row[..main])

@@ -1,5 +1,4 @@
 // Rational numbers for claims to use. Nothing here is built into the program.
-import big { division_is_unique }
 
 // Two ratios can be the same number without being `==`, so compare them with `same_as`.
 pub spec data Ratio { above: Int, below: Int } where below > 0
@@ -37,21 +36,6 @@ pub proof fn same_sums(a: Ratio, b: Ratio, c: Ratio, d: Ratio) {
   claim a.plus(b).same_as(c.plus(d))
 }
 
-pub proof fn stays_whole(number: Ratio, factor: Int, more: Int) {
-  require number.above >= 0, factor > 0, more > 0, number.times(factor).is_whole()
-  claim number.times(factor * more).is_whole()
-
-  whole = number.above * factor / number.below
-  division_is_unique(number.above * (factor * more), number.below, whole * more, 0)
-}
-
-pub proof fn cleared_by_denominator(number: Ratio, factor: Int, product: Ratio) {
-  require number.above >= 0, factor > 0, product.same_as(number.times(factor))
-  claim number.times(factor * product.below).is_whole()
-
-  division_is_unique(number.above * (factor * product.below), number.below, product.above, 0)
-}
-
 pub proof fn split_in_two(whole: Ratio, factor: Int, share: Int, first: Ratio, rest: Ratio) {
   require whole.above == factor * (share + rest.above), whole.below == factor * rest.below
   require first.above * rest.below == share * first.below
@@ -72,14 +56,5 @@ pub proof fn moved_across(
     now_done.same_as(done.plus(part))
   claim sum.same_as(now_done.plus(now_rest))
 
-  same_sums(done, rest, done, part.plus(now_rest))
   same_through(sum, done.plus(rest), done.plus(part.plus(now_rest)))
-  prove done.plus(part.plus(now_rest)) == done.plus(part).plus(now_rest)
-  same_sums(done.plus(part), now_rest, now_done, now_rest)
-  same_through(sum, done.plus(part).plus(now_rest), now_done.plus(now_rest))
-}
-
-pub proof fn same_order(a: Ratio, b: Ratio, c: Ratio, d: Ratio) {
-  require a.same_as(c), b.same_as(d)
-  claim a.is_below(b) == c.is_below(d)
 }

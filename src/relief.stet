@@ -47,13 +47,6 @@ pub fn plan(route: Route) -> Plan {
   start = best_start(stranded)
   prove every other in 0..route.stops.size {
     not stranded_question(route, other).answer().is_below(stranded_question(route, start).answer())
-  } by {
-    ratio.same_order(
-      stranded[other].value(),
-      stranded[start].value(),
-      stranded_question(route, other).answer(),
-      stranded_question(route, start).answer(),
-    )
   }
 
   proof beats_none(route, start)
@@ -86,6 +79,7 @@ fn best_start(stranded: [Fraction]) -> Size {
 
   var best: Size = 0
   for start in 1..stranded.size {
+    // It's the best of the starts so far.
     invariant is_last_of_fewest(stranded[..start], best)
 
     if stranded[start].compare(stranded[best]) <= 0 { best = start }
@@ -231,14 +225,6 @@ fn Outlook.before(self, stop: Stop, fullest_arriving: Load, capacity: Load) -> O
     }
   } by {
     @costs_on_boarding(stranded, question, at, stop, capacity)
-    unfold alighting.carries_back(
-      question,
-      at,
-      @nights.value(),
-      stop.rider,
-      stranded,
-      arriving.stranded,
-    )
     prove alighting.carries_back(
       question,
       at,

@@ -221,13 +221,8 @@ fn with_whole_odds(written: [WrittenQueue]) -> List<Queue> {
     invariant factor.value() > 0
     invariant every done in written[..at] { done.odds.value().times(factor.value()).is_whole() }
 
-    spec before = factor.value()
     reduced = queue.odds.times(factor).in_lowest_terms()
     factor = factor.mul(reduced.denominator)
-    proof ratio.cleared_by_denominator(queue.odds.value(), before, reduced.value())
-    prove every done in written[..at] { done.odds.value().times(factor.value()).is_whole() } by {
-      ratio.stays_whole(done.odds.value(), before, reduced.denominator.value())
-    }
   }
 
   queues = written.map(queue => {

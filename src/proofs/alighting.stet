@@ -292,12 +292,6 @@ proof fn main_bus_carries_back(
       * question.getting_off(at, 0, main, relief, 0)
 
   row = costs.rows[relief]
-  prove every load in 0..row.size {
-    question.nights_from(at + 1) * value_at(row, load)
-      == nights * question.getting_off(at, load, 0, relief, 0)
-  } by {
-    prove value_at(row, load) == costs.cell(load, relief)
-  }
 
   casteljau_is_the_total(
     row,

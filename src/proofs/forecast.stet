@@ -143,17 +143,14 @@ proof fn off_and_then_on(
   alighting.nights_in_grid(question, at, fullest)
   before = arriving.ahead(question, at)
   after = leaving.ahead(question, at + 1)
-  prove before.above == weighed_on_arrival(arriving.loads, question, at)
   prove after.above == weighed_on_arrival(leaving.loads, question, at + 1)
   prove before.above
     == spare * staying.weigh((main, relief) => question.getting_on(at, main, relief))
   prove after.above == weighed_later(staying, question, at + 1, stop.queues, capacity)
   prove tally.count(figure) == weighed_here(staying, figure, stop.queues, capacity)
   prove before.above == spare * (question.times_counted(at) * tally.count(figure) + after.above)
-  prove before.below == spare * after.below
   prove after.below == tally.nights.value() * question.nights_from(at + 1)
   here = share_of_answer(question, at, tally)
-  prove here.above * after.below == question.times_counted(at) * tally.count(figure) * here.below
   ratio.split_in_two(before, spare, question.times_counted(at) * tally.count(figure), here, after)
 }
 
@@ -221,7 +218,6 @@ proof fn stays_on_course(
   figure = question.figure
   prove tallies.map(tally => tally.average(figure))[..at]
     == before.map(tally => tally.average(figure))
-  prove so_far(question, tallies).same_as(so_far(question, before).plus(here))
   ratio.moved_across(
     question.answer(),
     so_far(question, before),
@@ -243,7 +239,6 @@ proof fn at_the_end(question: Question, tallies: [Tally], buses: Buses) {
     (main, relief) => question.on_arrival(at, main, relief),
     (main, relief) => question.on_arrival(at, main, relief),
   )
-  prove buses.ahead(question, at).above == 0
   ratio.same_through(
     question.answer(),
     so_far(question, tallies).plus(buses.ahead(question, at)),
@@ -280,9 +275,6 @@ proof fn total_with_last(tallies: [Tally], figure: Figure) {
   require last >= 0
 
   claim total(tallies, figure) == total(tallies[..last], figure).plus(tallies[last].average(figure))
-
-  prove tallies.map(tally => tally.average(figure))[..last]
-    == tallies[..last].map(tally => tally.average(figure))
 }
 
 proof fn totals_balance(tallies: [Tally], waiting: Ratio, boarded: Ratio, left: Ratio) {
@@ -292,8 +284,4 @@ proof fn totals_balance(tallies: [Tally], waiting: Ratio, boarded: Ratio, left: 
   claim boarded.plus(left).same_as(waiting)
 
   totals_share_a_denominator(tallies)
-  both = total(tallies, :boarded).plus(total(tallies, :left))
-  ratio.same_sums(boarded, left, total(tallies, :boarded), total(tallies, :left))
-  ratio.same_through(boarded.plus(left), both, total(tallies, :waiting))
-  ratio.same_through(boarded.plus(left), total(tallies, :waiting), waiting)
 }

@@ -86,10 +86,7 @@ pub proof fn Question.either_bus_first(
       @getting_off(at, main_staying, main_deciding, staying + 1, deciding),
     )
 
-  unfold @getting_off(at, main_staying, main_deciding, staying, deciding + 1)
   if main_deciding > 0 {
-    unfold @getting_off(at, main_staying, main_deciding, staying, deciding)
-    unfold @getting_off(at, main_staying, main_deciding, staying + 1, deciding)
     @either_bus_first(at, main_staying, main_deciding - 1, staying, deciding)
     @either_bus_first(at, main_staying + 1, main_deciding - 1, staying, deciding)
   }
@@ -123,8 +120,6 @@ proof fn no_more_on_arrival(helped: Question, alone: Question, at: Int, main: In
   decreases (alone.route.stops.size - at, 2, 0)
   claim helped.on_arrival(at, main, relief) <= alone.on_arrival(at, main, relief)
 
-  unfold helped.on_arrival(at, main, relief)
-  unfold alone.on_arrival(at, main, relief)
   if at < alone.route.stops.size { no_more_getting_off(helped, alone, at, 0, main, 0, relief) }
 }
 
@@ -142,8 +137,6 @@ proof fn no_more_getting_off(
   claim helped.getting_off(at, main_staying, main_deciding, staying, deciding)
     <= alone.getting_off(at, main_staying, main_deciding, staying, deciding)
 
-  unfold helped.getting_off(at, main_staying, main_deciding, staying, deciding)
-  unfold alone.getting_off(at, main_staying, main_deciding, staying, deciding)
   if main_deciding > 0 {
     no_more_getting_off(helped, alone, at, main_staying, main_deciding - 1, staying, deciding)
     no_more_getting_off(helped, alone, at, main_staying + 1, main_deciding - 1, staying, deciding)
@@ -170,16 +163,10 @@ proof fn no_more_with_any_of(
   if queues.last() is some(queue) {
     (more, less) =
       (capacity_at(alone.route, helped.relief_start, at), capacity_at(alone.route, none, at))
-    with_help = one_by_one(main, relief, more, queue.people)
     outcome = one_by_one(main, relief, less, queue.people)
     no_more_with_any_of(helped, alone, queues[..queues.size - 1], at, main, relief)
-    same_nights(helped, alone, at + 1)
     more_room_leaves_no_more(main, relief, more, less, queue.people)
     no_more_on_arrival(helped, alone, at + 1, outcome.main, outcome.relief)
-    prove helped.on_arrival(at + 1, with_help.main, with_help.relief)
-        <= alone.on_arrival(at + 1, outcome.main, outcome.relief) by {
-      cases at + 1 < alone.route.stops.size
-    }
   }
 }
 

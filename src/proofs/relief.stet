@@ -38,10 +38,8 @@ proof fn on_joining(
   (left, ahead) = (already_left.value(), bus.ahead(question, at))
   prove question.nights_from(at) * still_to_come.numerator.value()
     == outlook.nights.value() * ahead.above
-  prove still_to_come.value().same_as(ahead)
   ratio.same_sums(left, still_to_come.value(), left, ahead)
   ratio.same_through(sum.value(), left.plus(still_to_come.value()), left.plus(ahead))
-  ratio.same_through(sum.value(), left.plus(ahead), question.answer())
 }
 
 // The outlook has a cell for the load that each of these queues would lead to.
