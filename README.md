@@ -83,21 +83,45 @@ Exact fractions get longer at every stop. On four cores, 30 stops with buses of 
 second, and 80 stops with buses of 100 and 40 take 35 seconds and 190 MB.
 
 ## What's proved, and what's tested
+src/meaning.stet says what each figure means, by going through every possible night one person at a
+time: each rider gets off or stays on, and only then does the queue board. The proofs compare the
+program with that. Their lemmas are in src/proofs/.
+
 Proved, for every forecast that finishes:
-- Boarding never takes a bus over the capacity that it's given, and leaves nobody while there's
-  room. The relief bus only takes people when the night bus is full.
-- At every stop, expected boardings plus expected people left equal expected people waiting,
-  exactly, and that is the average of the stop's own odds.
+- Every risk and average, at each stop and for the whole route, is exactly the one from playing out
+  every night. That holds with no relief bus, and with one that joins at any stop.
+- In the forecast, no bus leaves a stop with more people than the route gives it room for, and the
+  relief bus carries nobody before it joins.
+- Boarding leaves nobody while there's room. The relief bus only takes people when the night bus is
+  full.
+- Expected boardings plus expected people left equal expected people waiting, exactly, at every stop
+  and for the whole route. A stop's number waiting is the average of its own odds.
 - After every stop, the chances of all the possible loads add up to exactly 1.
 - A stop's risk is never above 1, and is 0 just when the average number left there is 0.
-- Of the averages worked out for the relief bus's starts, the one chosen is the lowest, and the last
-  of any that tie. Working out those averages is only tested.
+- The average for each of the relief bus's starts is its true one. The start that's chosen strands
+  the fewest, is the last of any that tie, and never strands more than having no relief bus.
+- Of the stops' risks, the one picked as the highest is so, and is the first of any that tie.
+- Each count, chance and odds in a `stop` line is read as the number that's written. The
+  whole-number odds keep those proportions, and only a queue with odds of 0 is dropped. A chance of
+  getting off that's above 1 is refused, and so are chances of waiting that don't add up to 1.
+- Fractions are added, subtracted and compared exactly. A figure is written as an equal fraction, or
+  as the nearest decimal with a half going up. One that isn't 0 is never written as `0`, `0.000`,
+  `0%` or `0.00%`, and only a certainty is written as `100%`.
 
-Checked whenever a relief bus is placed: the average for the chosen start is worked out twice, from
-each end of the route, and the two have to agree exactly.
+Checked on every run:
+- Reducing a fraction uses the library's greatest common divisor, which isn't proved. The program
+  checks that it divides both terms, and would stop if it didn't. The proofs about reading numbers
+  and writing exact fractions rest on that check.
+- The average for the chosen start is worked out twice, from each end of the route, and the two have
+  to agree exactly.
 
 Only tested:
-- That riders get off before others board, and that each risk and average has the right value. On
-  small routes they equal those from playing out every possible night, person by person. On a route
-  of 30 stops they agree with a separate forecast in floats.
-- Reading the route, the totals for the whole route, rounding, and the report itself.
+- Splitting the route into lines and words, putting its numbers together as a route, the relief
+  bus's default size, the other refusals, and that a valid route is accepted.
+- That each figure is printed in its own row and column, the report's words, and the exit codes.
+- That a fraction's terms are the lowest.
+- That a forecast finishes, with no crash.
+
+The tests compare every row of the exact report with a separate model that goes person by person.
+It reaches 8 stops, 12 places and 5 queues a stop, with chances written as ratios, percentages or
+decimals. On a route of 30 stops, the built program agrees with a forecast in floats.
