@@ -29,6 +29,11 @@ test "a file from Windows, or one spaced by tabs, reads the same" {
   expect parse(sample.replace("stop ", "\tstop\t").replace(" | off ", "|off\t")) == parse(sample)
 }
 
+test "a stop isn't lost in a comment that ends with a lone CR" {
+  route = "capacity 2\nstop A | off 0 | waiting 1\n# The club\rstop B | off 0 | waiting 9\n"
+  expect parse(route) fails Mistake { line_number: some(3), .. }
+}
+
 test "whole odds are relative, in any order, and may repeat a number" {
   expect queues_of("8:3 2 2") == [(8, "3"), (2, "1"), (2, "1")]
 }
