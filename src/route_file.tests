@@ -34,6 +34,43 @@ test "a stop isn't lost in a comment that ends with a lone CR" {
   expect parse(route) fails Mistake { line_number: some(3), .. }
 }
 
+// All that Unicode counts as the end of a line.
+table LineEnd     | text: Str {
+  lf              | "\n"
+  cr_lf           | "\r\n"
+  cr              | "\r"
+  vertical_tab    | "\u{B}"
+  form_feed       | "\u{C}"
+  next_line       | "\u{85}"
+  line_break      | "\u{2028}"
+  paragraph_break | "\u{2029}"
+}
+
+table SampleLine | text: Str {
+  comment        | "# The club"
+  stop           | "stop B | off 0 | waiting 9"
+  relief         | "relief 1"
+  half_a_stop    | "stop C"
+  stray_number   | "40"
+}
+
+fn route_in(text: Str) -> Route? {
+  parse(text) catch _ { return none }
+}
+
+test "however its lines end, a file is never read as a different route" (
+  lines: [(SampleLine, LineEnd); 2],
+) {
+  (first, last) = ("capacity 8\n", "stop A | off 0 | waiting 1")
+  usual = first + lines.map(((line, _)) => line.text + "\n").join("") + last
+  mixed = first + lines.map(((line, end)) => line.text + end.text).join("") + last
+  if route_in(mixed) is some(route) {
+    expect route_in(usual) == route
+  } else {
+    expect route_in(usual) is none or lines.any(((_, end)) => end is not :lf | :cr_lf)
+  }
+}
+
 test "whole odds are relative, in any order, and may repeat a number" {
   expect queues_of("8:3 2 2") == [(8, "3"), (2, "1"), (2, "1")]
 }
