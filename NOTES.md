@@ -28,6 +28,9 @@
   columns may not add up in the last digit. A risk that's just short of certain is `>99.99%`.
 - If stops tie for the highest risk, the first is named.
 - If the night bus alone never leaves anyone, the report says so, and places no relief bus.
-- Only a whole line can be a comment. A stop's name may repeat, and may hold anything but `|`.
+- A line ends with LF or CR LF. Any other line break inside it, such as a lone CR or U+2028, is a
+  mistake, even in a comment.
+- Only a whole line can be a comment. A stop's name may repeat, and may hold anything but `|` or a
+  line break.
 - A number of people can be up to 2^56, and a route has no other limit. One that could really put
   thousands on a bus may take too long, or run out of memory.

@@ -12,6 +12,7 @@ import ./route { Queue, RiderOdds, Route, Stop }
 pub data Mistake { problem: Problem, line_number: Int? = none }
 
 pub type Problem =
+  | odd_line_ending
   | unknown_line(Text)
   | given_twice(Text)
   | not_a_count(Text)
@@ -33,6 +34,7 @@ pub fn Mistake.message(self) -> Text {
 
 fn Problem.message(self) -> Text {
   match self {
+    :odd_line_ending => "it has an unusual line break. Save the file with LF or CR LF line endings"
     :unknown_line(word) => "a line begins with capacity, relief, stop or #, and not \"{word}\""
     :given_twice(word) => "there's already a {word} line"
     :not_a_count(text) => "\"{text}\" isn't a whole number of people"
@@ -63,7 +65,13 @@ pub fn parse(text: Str) -> Route {
   draft.finish()
 }
 
+// Some editors start a new line at these and others don't, so what follows one could be a stop or
+// the rest of a comment.
+const odd_line_endings: List<Text> = ["\r", "\u{B}", "\u{C}", "\u{85}", "\u{2028}", "\u{2029}"]
+
 fn Draft.add(edit self, line: Str, line_number: Int) {
+  if odd_line_endings.any(ending => line.contains(ending)) { fail Problem.odd_line_ending }
+
   keyword = line.words().first() else return
   if keyword.starts_with("#") { return }
 
