@@ -28,6 +28,11 @@ test "a stop's name can't send commands to the terminal" {
   expect not rounded_report("capacity 2\nstop A\u{1B}[2J | off 0 | waiting 4").contains("\u{1B}")
 }
 
+test "a Hebrew name with a direction mark isn't garbled in the advice" {
+  expect rounded_report("capacity 2\nstop רציף\u{200F} 2 | off 0 | waiting 4")
+    .contains("The relief bus should join at stop 1, רציף 2.\n")
+}
+
 test "no relief bus is placed if nobody is ever left" {
   expect rounded_report("capacity 4\nstop A | off 0 | waiting 4")
     .ends_with("\nNobody is ever left behind, so no relief bus is needed.\n")
