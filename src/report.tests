@@ -33,6 +33,19 @@ test "a Hebrew name with a direction mark isn't garbled in the advice" {
     .contains("The relief bus should join at stop 1, רציף 2.\n")
 }
 
+test "whatever a name holds, it's printed safely, and the same way everywhere" {
+  var route = route_file.parse("capacity 2\nstop A | off 0 | waiting 4")
+  for code in 0..=0xFFFF {
+    char = Char.of(u32(code)) else continue
+    if not char.is_unsafe_to_print() and not unicode.is_default_ignorable(char) { continue }
+
+    route.stops[0].name = "[A{char}B]"
+    names = write(route, :rounded).split('[').list()[1..].map(rest => "{rest.cut(']').0}")
+    expect names == List.filled(6, names[0])  // Three tables and three sentences name it.
+    expect not names[0].char_list().any(shown => shown.is_unsafe_to_print())
+  }
+}
+
 test "no relief bus is placed if nobody is ever left" {
   expect rounded_report("capacity 4\nstop A | off 0 | waiting 4")
     .ends_with("\nNobody is ever left behind, so no relief bus is needed.\n")
