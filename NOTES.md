@@ -31,6 +31,7 @@
 - A line ends with LF or CR LF. Any other line break inside it, such as a lone CR or U+2028, is a
   mistake, even in a comment.
 - Only a whole line can be a comment. A stop's name may repeat, and may hold anything but `|` or a
-  line break.
+  line break. Its invisible direction marks aren't printed, and any other control character, even a
+  tab, is shown as U+FFFD.
 - A number of people can be up to 2^56, and a route has no other limit. One that could really put
   thousands on a bus may take too long, or run out of memory.

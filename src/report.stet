@@ -1,5 +1,4 @@
 // Writes the forecast for a supervisor to read.
-import printf
 import unicode
 import ./forecast { Totals }
 import ./fraction { Fraction, is_less, is_written_exactly, is_written_rounded, nat }
@@ -127,7 +126,9 @@ spec fn is_first_of_highest(risks: [Fraction], at: Int) -> Bool {
 
 // It has the stop's number, since a route may call at the same place twice.
 fn stop_label(route: Route, at: Size) -> Text {
-  "stop {at + 1}, {printf.replace_control_chars(route.stops[at].name)}"
+  // A table of one cell makes the name safe to print in just the way that the others do.
+  name = unicode.format_table([[route.stops[at].name]], [])
+  "stop {at + 1}, {name.trim_end()}"
 }
 
 // The second column has the stops' names, and the others have numbers.
