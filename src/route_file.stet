@@ -160,10 +160,24 @@ spec fn is_spelled(queue: WrittenQueue, word: [u8]) -> Bool {
 }
 
 fn parse_queues(words: [Str]) -> List<Queue> {
-  claim if succeeds { is_in_proportion(result, possible(parse_each_queue(words))) }
-  claim if succeeds { adds_up(parse_each_queue(words)) }
+  claim if succeeds { are_queues_in(result, words) }
 
   written = parse_each_queue(words)
+  check_total(written)
+  with_whole_odds(possible(written))
+}
+
+spec fn are_queues_in(queues: [Queue], words: [Str]) -> Bool {
+  any written: List<WrittenQueue> {
+    are_spelled(written, words)
+      and adds_up(written)
+      and is_in_proportion(queues, written.filter(queue => queue.odds.value().above != 0))
+  }
+}
+
+fn check_total(written: [WrittenQueue]) {
+  claim succeeds == adds_up(written)
+
   total = total_odds(written)
   if total.is_zero() { fail Problem.no_queues }
 
@@ -171,8 +185,6 @@ fn parse_queues(words: [Str]) -> List<Queue> {
   if written.any(queue => queue.is_chance) and total.compare(Fraction.whole(1)) != 0 {
     fail Problem.wrong_total(total)
   }
-
-  with_whole_odds(possible(written))
 }
 
 fn total_odds(written: [WrittenQueue]) -> Fraction {
@@ -187,18 +199,20 @@ spec fn written_total(written: [WrittenQueue]) -> Ratio {
   ratio.total(written.map(queue => queue.odds.value()))
 }
 
-// If any of the odds is written as a chance, they come to exactly 1.
+// The odds come to more than 0, and to exactly 1 if any of them is written as a chance.
 spec fn adds_up(written: [WrittenQueue]) -> Bool {
   total = written_total(written)
-  total.above == total.below or not written.any(queue => queue.is_chance)
+  if written.any(queue => queue.is_chance) { total.above == total.below } else { total.above > 0 }
 }
 
 fn parse_each_queue(words: [Str]) -> List<WrittenQueue> {
-  claim if succeeds {
-    result.size == words.size and every at, word in words { is_spelled(result[at], word) }
-  }
+  claim if succeeds { are_spelled(result, words) }
 
   words.map(word => parse_queue(word))
+}
+
+spec fn are_spelled(written: [WrittenQueue], words: [Str]) -> Bool {
+  written.size == words.size and every at, word in words { is_spelled(written[at], word) }
 }
 
 fn possible(written: [WrittenQueue]) -> List<WrittenQueue> {
