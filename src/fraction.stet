@@ -91,7 +91,11 @@ pub fn Fraction.whole_part(self) -> Nat {
   (@numerator.div_rem(@denominator) else panic("no denominator is zero")).quotient
 }
 
-pub fn Fraction.is_zero(self) -> Bool { @numerator.is_zero() }
+pub fn Fraction.is_zero(self) -> Bool {
+  claim result == (@value().above == 0)
+
+  @numerator.is_zero()
+}
 
 pub spec fn is_less(a: Fraction, b: Fraction) -> Bool { a.value().is_below(b.value()) }
 

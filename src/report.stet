@@ -141,7 +141,7 @@ fn aligned(rows: [List<Text>]) -> Text {
 fn Precision.people(self, average: Fraction) -> Text {
   claim if result == "0" { average.is_zero() }
   claim result != "0.000"
-  claim if self is :exact { is_written_exactly(average.value(), result) }
+  claim if self is :exact or average.is_zero() { is_written_exactly(average.value(), result) }
   claim if self is :rounded and not average.is_zero() {
     is_written_rounded(average.value(), 3, if result == "<0.001" { "0.000" } else { result })
   }
