@@ -56,13 +56,60 @@ type Draft { capacity: Size? = none, relief: Relief? = none, stops: List<Stop> =
 type Relief { capacity: Size, line_number: Int }
 
 pub fn parse(text: Str) -> Route {
+  claim if succeeds { is_route_in(result, text.lines()) }
+
+  // A misspelled line is never skipped.
+  claim if succeeds {
+    every line in text.lines() { is_known(line.trim()) }
+  }
+
+  lines = text.lines()
   var draft = Draft {}
-  for index, line in text.trim_prefix("\u{FEFF}").lines() {
+  for index, line in lines {
+    invariant every done in lines[..index] { is_known(done.trim()) }
+    invariant are_stops_in(draft.stops, after_each("stop", lines[..index]))
+    invariant is_count_in(draft.capacity, after_each("capacity", lines[..index]))
+    invariant is_count_in(draft.relief?.capacity, after_each("relief", lines[..index]))
+
     line_number = index + 1
     draft.add(line.trim(), line_number) catch problem { fail Mistake { problem, line_number } }
   }
 
   draft.finish()
+}
+
+// The route has a stop for each stop line, in order, and the capacities that are written.
+spec fn is_route_in(route: Route, lines: [[u8]]) -> Bool {
+  Load { main, relief } = route.capacity
+  reliefs = after_each("relief", lines)
+  are_stops_in(route.stops, after_each("stop", lines))
+    and is_count_in(main, after_each("capacity", lines))
+    and if reliefs.is_empty() { relief == main / 2 } else { is_count_in(relief, reliefs) }
+}
+
+spec fn is_known(line: [u8]) -> Bool {
+  word = line.word_list().first() else return true
+  word == "capacity" or word == "relief" or word == "stop" or word.starts_with("#")
+}
+
+// The rest of each line whose first word is this one.
+spec fn after_each(keyword: [u8], lines: [[u8]]) -> [[u8]] {
+  lines.filter_map(line => rest_after(keyword, line.trim()))
+}
+
+spec fn rest_after(keyword: [u8], line: [u8]) -> [u8]? {
+  if line.word_list().first() != keyword { return none }
+  (line.strip_prefix(keyword) else line).trim()
+}
+
+spec fn are_stops_in(stops: [Stop], texts: [[u8]]) -> Bool {
+  stops.size == texts.size and every at, stop in stops { is_stop_in(stop, texts[at]) }
+}
+
+// The count is written just once, or else it's none and isn't written.
+spec fn is_count_in(count: Size?, texts: [[u8]]) -> Bool {
+  number = count else return texts.is_empty()
+  texts.size == 1 and whole_in(texts[0]) == number
 }
 
 // Some editors start a new line at these and others don't, so what follows one could be a stop or
@@ -115,6 +162,8 @@ fn parse_count(text: Str) -> Size {
 }
 
 fn parse_stop(text: Str) -> Stop {
+  claim if succeeds { is_stop_in(result, text) }
+
   parts = text.split('|').list()
   [name, off_part, waiting_part] = parts else fail Problem.not_a_stop
   off = off_part.words().list()
@@ -123,6 +172,20 @@ fn parse_stop(text: Str) -> Stop {
   if name.is_blank() or waiting.first() != "waiting" { fail Problem.not_a_stop }
 
   Stop { name: name.trim(), rider: parse_rider_odds(chance), queues: parse_queues(waiting[1..]) }
+}
+
+// The stop has the name, the chance of getting off and all the queues that the text gives.
+spec fn is_stop_in(stop: Stop, text: [u8]) -> Bool {
+  opaque
+
+  [name, off_part, waiting_part] = text.parts('|') else return false
+  (off, waiting) = (off_part.word_list(), waiting_part.word_list())
+  stop.name.bytes == name.trim()
+    and off.size == 2
+    and number_in(off[1]) is some(chance)
+    and chance.same_as(stop.rider.chance_of_getting_off())
+    and waiting.size > 0
+    and are_queues_in(stop.queues, waiting[1..])
 }
 
 fn parse_rider_odds(text: Str) -> RiderOdds {
@@ -167,7 +230,7 @@ fn parse_queues(words: [Str]) -> List<Queue> {
   with_whole_odds(possible(written))
 }
 
-spec fn are_queues_in(queues: [Queue], words: [Str]) -> Bool {
+spec fn are_queues_in(queues: [Queue], words: [[u8]]) -> Bool {
   any written: List<WrittenQueue> {
     are_spelled(written, words)
       and adds_up(written)
@@ -211,7 +274,7 @@ fn parse_each_queue(words: [Str]) -> List<WrittenQueue> {
   words.map(word => parse_queue(word))
 }
 
-spec fn are_spelled(written: [WrittenQueue], words: [Str]) -> Bool {
+spec fn are_spelled(written: [WrittenQueue], words: [[u8]]) -> Bool {
   written.size == words.size and every at, word in words { is_spelled(written[at], word) }
 }
 
