@@ -30,6 +30,7 @@ pub fn plan(route: Route) -> Plan {
   claim is_last_of_fewest(result.stranded, result.start)
   claim are_true_averages(result.stranded, route)
   claim forecast.is_true_forecast(result.tallies, route, result.start)
+  claim result.fewest().value().same_as(stranded_question(route, result.start).answer())
 
   // Wherever else it joined, at least as many people would be stranded.
   claim every other in 0..route.stops.size {

@@ -1,7 +1,9 @@
 // Writes the forecast for a supervisor to read.
 import unicode
 import ./forecast { Totals }
-import ./fraction { Fraction, is_less, is_written_exactly, is_written_rounded, nat }
+import ./fraction { Fraction, is_written_exactly, is_written_rounded, nat }
+import ./meaning { stranded_question }
+import ./ratio { Ratio }
 import ./relief { Plan }
 import ./route { Route }
 import ./tally { Tally }
@@ -9,6 +11,16 @@ import ./tally { Tally }
 pub type Precision = rounded | exact
 
 pub fn write(route: Route, precision: Precision) -> Text {
+  spec truly_stranded = stranded_question(route, none).answer()
+
+  // The report never says that all is well, or goes without a relief bus, if anyone can be left.
+  claim (worst_stop called) == (truly_stranded.above != 0)
+  claim (relief.plan(route) called) == (truly_stranded.above != 0 and route.capacity.relief > 0)
+
+  // The riskiest stop, and the figure that the relief bus cuts, are those of the night bus alone.
+  claim before worst_stop(_, tallies, _) { forecast.is_true_forecast(tallies, route, none) }
+  claim before relief_paragraphs(_, stranded, _) { stranded.value().same_as(truly_stranded) }
+
   alone = forecast.follow(route, none)
   var paragraphs: List<Text> = [
     "The night bus alone, with room for {route.capacity.main}\n",
@@ -17,6 +29,8 @@ pub fn write(route: Route, precision: Precision) -> Text {
   ]
 
   stranded_alone = forecast.stranded(alone)
+  proof ratio.same_through(stranded_alone.value(), forecast.total(alone, :left), truly_stranded)
+  prove stranded_alone.is_zero() == (truly_stranded.above == 0)
   if stranded_alone.is_zero() {
     paragraphs.push("Nobody is ever left behind, so no relief bus is needed.\n")
   } else {
@@ -98,30 +112,32 @@ fn stops_table(
 }
 
 fn worst_stop(route: Route, tallies: [Tally], precision: Precision) -> Text {
-  worst = first_highest(tallies.map(tally => tally.risk()))
+  worst = riskiest(tallies)
   risk = tallies[worst].risk()
   "The risk is highest at {stop_label(route, worst)}: {precision.chance(risk)}.\n"
 }
 
-// Of risks that tie, it picks the first.
-fn first_highest(risks: [Fraction]) -> Size {
-  require risks.size > 0
+// Of stops that tie, it picks the first.
+fn riskiest(tallies: [Tally]) -> Size {
+  require tallies.size > 0
+
+  spec risks = tallies.map(tally => tally.average(:someone_left))
   claim is_first_of_highest(risks, result)
 
   var highest: Size = 0
-  for at in 1..risks.size {
+  for at in 1..tallies.size {
     invariant is_first_of_highest(risks[..at], highest)
 
-    if risks[at].compare(risks[highest]) > 0 { highest = at }
+    if tallies[at].risk().compare(tallies[highest].risk()) > 0 { highest = at }
   }
 
   highest
 }
 
-spec fn is_first_of_highest(risks: [Fraction], at: Int) -> Bool {
+spec fn is_first_of_highest(risks: [Ratio], at: Int) -> Bool {
   0 <= at < risks.size
-    and (every other in risks { not is_less(risks[at], other) })
-    and every earlier in risks[..at] { is_less(earlier, risks[at]) }
+    and (every other in risks { not risks[at].is_below(other) })
+    and every earlier in risks[..at] { earlier.is_below(risks[at]) }
 }
 
 // It has the stop's number, since a route may call at the same place twice.
