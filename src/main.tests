@@ -4,6 +4,8 @@ import server/scenarios { CommandResult, run_command, start_command, write_file 
 // forecast.tests works this one out by hand.
 const two_stops = "capacity 2\nstop A | off 0 | waiting 1 3\nstop B | off 1/2 | waiting 1\n"
 
+const saturday: [u8] = embed "../examples/saturday.route"
+
 fn with_tool(scene: fn()) {
   scenarios.run(main, autostart: false, files: [("route", two_stops)], scene)
 }
@@ -42,6 +44,18 @@ test "the report, from a file or from standard input" with scenarios {
   with_tool(() => {
     expect run_command("route") == CommandResult { stdout: expected }
     expect run_command("-", input: two_stops) == CommandResult { stdout: expected }
+  })
+}
+
+// This route has every part of the format, so it's also the sample that a thorough run damages.
+test "the example in README.md gets the advice that's shown there" with scenarios {
+  with_tool(() => {
+    write_file("saturday", saturday)
+    expect run_command("saturday").stdout.ends_with("""
+      The relief bus should join at stop 3, Theatre Royal.
+      That cuts the average number stranded from 3.490 to 0.489.
+
+      """)
   })
 }
 

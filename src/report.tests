@@ -110,6 +110,7 @@ fn expect_modeled_report(small: SmallRoute) {
   stranded = List.filled_by(small.stops.size, start => small.stranded(start))
   best = stranded.find_last_where(people => not stranded.any(other => other.is_below(people)))
     else panic("some start is the best")
+  expect stranded[best].is_below(stranded_alone)  // The report says that it "cuts" the average.
   expect printed_tables(report) == [
     modeled_stops(alone, 5),
     modeled_starts(stranded, best, stranded_alone),

@@ -70,6 +70,7 @@ def forecast(relief_start):
 def check_stops(printed, expected):
     for at, (_, odds) in enumerate(STOPS):
         figures = [Fraction(cell) for cell in printed[at]]
+        assert list(map(str, figures)) == printed[at], f"stop {at + 1} isn't in lowest terms"
         _, waiting, boarded, left = figures[:4]
         average = Fraction(sum(people * weight for people, weight in enumerate(odds)), sum(odds))
         assert boarded + left == waiting == average, f"stop {at + 1} doesn't balance"

@@ -36,6 +36,12 @@ expect_text out usage
 expect_exit 2 "$PROGRAM" --exact
 expect_text err ROUTE
 
+# A route that's too large for memory gets no part of a report.
+printf 'capacity 72057594037927936\nstop Depot | off 0 | waiting 72057594037927936\n' > route
+expect_exit 102 "$PROGRAM" route
+expect_text err 'ran out of memory'
+[ ! -s out ]
+
 # A report that can't be written isn't a success.
 if [ -w /dev/full ]; then
   printf 'capacity 2\nstop Depot | off 0 | waiting 1 3\n' > route
