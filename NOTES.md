@@ -8,6 +8,12 @@
   every later start would cost.
 - **How large is the relief bus?** SPEC.md says only that it's smaller. The supervisor may give its
   capacity. Otherwise it's half that of the night bus, rounded down.
+- **Should a forgotten `%` be caught?** `waiting 0:50 2:30` is read as odds of 50 to 30, and `off 1`
+  as everyone getting off. Asking for chances everywhere would catch those slips, but would rule out
+  counts from past nights.
+- **Should a route that's too large be refused?** SPEC.md gives no limit, so none is set. Two stops
+  that can fill a bus of 1,000 take half a minute, and larger ones run on with no message, or run
+  out of memory. A limit on the capacity would refuse them at once.
 
 ## Rules that must always hold
 1. No bus ever carries more people than its capacity.
@@ -33,5 +39,6 @@
 - Only a whole line can be a comment. A stop's name may repeat, and may hold anything but `|` or a
   line break. Its invisible direction marks aren't printed, and any other control character, even a
   tab, is shown as U+FFFD.
-- A number of people can be up to 2^56, and a route has no other limit. One that could really put
-  thousands on a bus may take too long, or run out of memory.
+- A number of people can be up to 2^56, and a route has no other limit. Time and memory go by the
+  capacity, or by the sum of each stop's longest queue if that's less, however many riders get off.
+  If that's in the hundreds, a long route may take too long, or run out of memory.

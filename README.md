@@ -77,10 +77,13 @@ This is examples/saturday.route. To read a route from standard input, name it as
 Of starts that tie exactly, the relief bus takes the last, which is the shortest run.
 
 The exit code is 1 for a mistake in the route, 2 for a wrong command line or a file that can't be
-read, and 3 if the report can't be written.
+read, and 3 if the report can't be written. It's 141 if the report's reader closes the pipe, and 102
+if memory runs out.
 
 Exact fractions get longer at every stop. On four cores, 30 stops with buses of 60 and 16 take a
-second, and 80 stops with buses of 100 and 40 take 35 seconds and 190 MB.
+second, and 80 stops with buses of 100 and 40 take 35 seconds and 190 MB. Each entry after
+`waiting` costs time, even a repeat, so a year of counts is much quicker as `3:120 4:245` than as
+365 numbers.
 
 ## What's proved, and what's tested
 src/meaning.stet says what each figure means, by going through every possible night one person at a
@@ -100,7 +103,10 @@ Proved, for every forecast that finishes:
 - A stop's risk is never above 1, and is 0 just when the average number left there is 0.
 - The average for each of the relief bus's starts is its true one. The start that's chosen strands
   the fewest, is the last of any that tie, and never strands more than having no relief bus.
-- Of the stops' risks, the one picked as the highest is so, and is the first of any that tie.
+- Whenever the night bus alone can leave someone, a riskiest stop is picked, and the relief bus is
+  planned if it has any room. That stop has the highest risk, and is the first of any that tie.
+- A route that's accepted has a stop for each `stop` line, in order, and the capacities that are
+  written, with half for a relief bus that's left out. Only comments and blank lines are skipped.
 - Each count, chance and odds in a `stop` line is read as the number that's written. The
   whole-number odds keep those proportions, and only a queue with odds of 0 is dropped. A chance of
   getting off that's above 1 is refused, and so are chances of waiting that don't add up to 1.
@@ -116,9 +122,9 @@ Checked on every run:
   to agree exactly.
 
 Only tested:
-- Splitting the route into lines and words, putting its numbers together as a route, the relief
-  bus's default size, the other refusals, and that a valid route is accepted.
-- That each figure is printed in its own row and column, the report's words, and the exit codes.
+- The other refusals, such as that of an unusual line break, and that a valid route is accepted.
+- That each figure is printed in its own row and column, the report's words and names, and the exit
+  codes.
 - That a fraction's terms are the lowest.
 - That a forecast finishes, with no crash.
 

@@ -21,8 +21,8 @@ pub fn Stop.total_odds(self) -> Nat {
   total
 }
 
-// The most that each bus could leave with: nobody gets off, and the longest queue is waiting. Grids
-// go by this and not by the capacity, so that places which can't be filled cost no time.
+// What each bus would leave with if nobody got off, and the longest queue were waiting. Grids go by
+// this and not by the capacity, so that places beyond all the queues together cost no time.
 pub fn Stop.fullest_leaving(self, fullest_arriving: Load, capacity: Load) -> Load {
   longest = @queues.max_by(queue => queue.people) else panic("a stop has a queue")
   board(fullest_arriving, capacity, longest.people).load
