@@ -238,6 +238,7 @@ fn row_before(take costs: List<Nat>, rider: RiderOdds) -> List<Nat> {
   for load in 0..costs.size {
     invariant costs.size == fullest + 1 and arriving.size == load
 
+    // Each cost that's still in use has been averaged over the choices of `load` riders.
     invariant every n in 0..=fullest - load {
       costs[n].value() == casteljau(old costs, rider, n, load)
     }

@@ -36,8 +36,6 @@ proof fn on_joining(
     (main, relief) => question.on_arrival(at, main, relief),
   )
   (left, ahead) = (already_left.value(), bus.ahead(question, at))
-  prove question.nights_from(at) * still_to_come.numerator.value()
-    == outlook.nights.value() * ahead.above
   ratio.same_sums(left, still_to_come.value(), left, ahead)
   ratio.same_through(sum.value(), left.plus(still_to_come.value()), left.plus(ahead))
 }
