@@ -230,7 +230,7 @@ fn rows_before(costs: Grid, rider: RiderOdds) -> Grid {
 
 // In each round, `costs[n]` is the cost if n riders are staying on and `load` others have yet to
 // decide. This is de Casteljau's algorithm.
-fn row_before(take costs: List<Nat>, rider: RiderOdds) -> List<Nat> {
+pub fn row_before(take costs: List<Nat>, rider: RiderOdds) -> List<Nat> {
   claim is_row_before(result, costs, rider)
 
   fullest = costs.size - 1

@@ -222,10 +222,7 @@ pub fn follow(route: Route, relief_start: Size?) -> List<Tally> {
     }
 
     spec (before, arriving) = (tallies, buses)
-    has_relief = relief_start is some(start) and at >= start
-    tallies.push(
-      buses.call_at(stop, if has_relief { route.capacity } else { route.capacity_alone() })
-    )
+    tallies.push(buses.call_at(stop, route.capacity_at(relief_start, at)))
     prove every question: Question {
       if question.is_for(route, relief_start) { is_on_course(question, tallies, buses) }
     } by {

@@ -17,7 +17,7 @@ test "the report, from a file or from standard input" with scenarios {
     #  Stop           Risk  Waiting  Boarded   Left  On the bus
     1  A            50.00%    2.000    1.500  0.500       1.500
     2  B            12.50%    1.000    0.875  0.125       1.625
-       Whole route            3.000    2.375  0.625
+       Whole route  50.00%    3.000    2.375  0.625
 
     Risk is the chance that someone is left. The rest are people on an average night.
 
@@ -35,7 +35,7 @@ test "the report, from a file or from standard input" with scenarios {
     #  Stop          Risk  Waiting  Boarded   Left  On the bus  On relief
     1  A               0%    2.000    2.000      0       1.500      0.500
     2  B            6.25%    1.000    0.938  0.063       1.625      0.313
-       Whole route           3.000    2.938  0.063
+       Whole route  6.25%    3.000    2.938  0.063
 
     The relief bus should join at stop 1, A.
     That cuts the average number stranded from 0.625 to 0.063.
@@ -64,7 +64,7 @@ test "--exact prints fractions" with scenarios {
     #  Stop         Risk  Waiting  Boarded  Left  On the bus
     1  A             1/2        2      3/2   1/2         3/2
     2  B             1/8        1      7/8   1/8        13/8
-       Whole route              3     19/8   5/8
+       Whole route   1/2        3     19/8   5/8
     """
   with_tool(() => {
     expect run_command("--exact route").stdout.contains(expected)

@@ -118,7 +118,10 @@ data Night {
   waiting: Int = 0,
   boarded: Int = 0,
   left: Int = 0,
+  has_gone_wrong: Bool = false,  // someone has been left, at this stop or an earlier one
 }
+
+fn Night.arriving(self) -> Night { Night { loads: @loads, has_gone_wrong: @has_gone_wrong } }
 
 // On how many equally likely nights things stand each way. Counting those that stand alike together
 // is what lets the model reach longer routes.
@@ -139,7 +142,7 @@ fn branch(nights: Nights, ways: fn(Night) -> List<(Night, Int)>) -> Nights {
 
 fn get_off(arriving: Nights, stop: SmallStop, bus: Int) -> Nights {
   var nights =
-    branch(arriving, night => [(Night { loads: night.loads, deciding: night.loads[bus] }, 1)])
+    branch(arriving, night => [(Night { ..night.arriving(), deciding: night.loads[bus] }, 1)])
   while nights.any((night, _) => night.deciding > 0) {
     nights = branch(nights, night => one_decides(night, stop, bus))
   }
@@ -159,13 +162,14 @@ fn one_decides(night: Night, stop: SmallStop, bus: Int) -> List<(Night, Int)> {
 
 fn ways_to_board(night: Night, stop: SmallStop, capacities: [Int; 2]) -> List<(Night, Int)> {
   stop.odds().map(((waiting, odds)) => {
-    var next = Night { loads: night.loads, waiting }
+    var next = Night { ..night.arriving(), waiting }
     for _ in 0..waiting {
       if [0, 1].first_where(bus => next.loads[bus] < capacities[bus]) is some(with_room) {
         next.loads[with_room] += 1
         next.boarded += 1
       } else {
         next.left += 1
+        next.has_gone_wrong = true
       }
     }
 
@@ -190,7 +194,10 @@ pub data Figures {
   left: Ratio,
   main_load: Ratio,
   relief_load: Ratio,
+  risk_so_far: Ratio,
 }
+
+pub fn whole_risk(stops: [Figures]) -> Ratio { stops[stops.size - 1].risk_so_far }
 
 pub fn Figures.exact(self) -> List<Text> {
   [@risk, @waiting, @boarded, @left, @main_load, @relief_load].map(figure => figure.exact())
@@ -210,6 +217,7 @@ pub fn SmallRoute.play(self, relief_start: Size?) -> List<Figures> {
       left: average(nights, night => night.left),
       main_load: average(nights, night => night.loads[0]),
       relief_load: average(nights, night => night.loads[1]),
+      risk_so_far: average(nights, night => if night.has_gone_wrong { 1 } else { 0 }),
     })
   }
 

@@ -5,6 +5,7 @@ import ./fraction { Fraction, is_written_exactly, is_written_rounded, nat }
 import ./meaning { stranded_question }
 import ./ratio { Ratio }
 import ./relief { Plan }
+import ./risk
 import ./route { Route }
 import ./tally { Tally }
 
@@ -24,7 +25,7 @@ pub fn write(route: Route, precision: Precision) -> Text {
   alone = forecast.follow(route, none)
   var paragraphs: List<Text> = [
     "The night bus alone, with room for {route.capacity.main}\n",
-    stops_table(route, alone, precision),
+    stops_table(route, alone, risk.on_whole_route(route, none), precision),
     "Risk is the chance that someone is left. The rest are people on an average night.\n",
   ]
 
@@ -53,7 +54,13 @@ fn relief_paragraphs(route: Route, stranded_alone: Fraction, precision: Precisio
     "Each start for a relief bus with room for {route.capacity.relief}\n",
     starts_table(route, plan, stranded_alone, precision),
     "Both buses, with the relief bus from {start}\n",
-    stops_table(route, plan.tallies, precision, has_relief: true),
+    stops_table(
+      route,
+      plan.tallies,
+      risk.on_whole_route(route, plan.start),
+      precision,
+      has_relief: true,
+    ),
     """
       The relief bus should join at {start}.
       That cuts the average number stranded from {before} to {after}.
@@ -85,6 +92,7 @@ fn start_cells(stranded: Fraction, plan: Plan, precision: Precision) -> List<Tex
 fn stops_table(
   route: Route,
   tallies: [Tally],
+  whole_risk: Fraction,
   precision: Precision,
   has_relief: Bool = false,
 ) -> Text {
@@ -104,7 +112,7 @@ fn stops_table(
   }
 
   totals = Totals.of(tallies)
-  label: List<Text> = ["", "Whole route", ""]
+  label: List<Text> = ["", "Whole route", precision.chance(whole_risk)]
   rows.push(
     label + [totals.waiting, totals.boarded, totals.left].map(total => precision.people(total))
   )
@@ -113,8 +121,8 @@ fn stops_table(
 
 fn worst_stop(route: Route, tallies: [Tally], precision: Precision) -> Text {
   worst = riskiest(tallies)
-  risk = tallies[worst].risk()
-  "The risk is highest at {stop_label(route, worst)}: {precision.chance(risk)}.\n"
+  highest = tallies[worst].risk()
+  "The risk is highest at {stop_label(route, worst)}: {precision.chance(highest)}.\n"
 }
 
 // Of stops that tie, it picks the first.

@@ -72,7 +72,8 @@ fn modeled_stops(stops: [Figures], columns: Size) -> List<Text> {
     left = left.plus(stop.left)
   }
 
-  rows.push("Whole route {waiting.exact()} {boarded.exact()} {left.exact()}")
+  whole_risk = model.whole_risk(stops)
+  rows.push("Whole route {whole_risk.exact()} {waiting.exact()} {boarded.exact()} {left.exact()}")
   rows
 }
 

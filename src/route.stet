@@ -10,6 +10,11 @@ pub data Route { stops: List<Stop>, capacity: Load }
 // The capacity wherever the relief bus isn't following.
 pub fn Route.capacity_alone(self) -> Load { Load { main: @capacity.main, relief: 0 } }
 
+// `relief_start` is the index of the stop where the relief bus joins, or none if it doesn't.
+pub fn Route.capacity_at(self, relief_start: Size?, at: Size) -> Load {
+  if relief_start is some(start) and at >= start { @capacity } else { @capacity_alone() }
+}
+
 pub data Stop { name: Text, rider: RiderOdds, queues: List<Queue> }
   where queues.size > 0 and queues.all(queue => not queue.odds.is_zero())
 
@@ -21,11 +26,14 @@ pub fn Stop.total_odds(self) -> Nat {
   total
 }
 
+pub fn Stop.longest_queue(self) -> Size {
+  (@queues.max_by(queue => queue.people) else panic("a stop has a queue")).people
+}
+
 // What each bus would leave with if nobody got off, and the longest queue were waiting. Grids go by
 // this and not by the capacity, so that places beyond all the queues together cost no time.
 pub fn Stop.fullest_leaving(self, fullest_arriving: Load, capacity: Load) -> Load {
-  longest = @queues.max_by(queue => queue.people) else panic("a stop has a queue")
-  board(fullest_arriving, capacity, longest.people).load
+  board(fullest_arriving, capacity, @longest_queue()).load
 }
 
 // The odds that each rider gets off at a stop. A chance of 25% is 1 to 3.

@@ -30,12 +30,13 @@ def route_file():
 
 
 def printed_tables():
-    """Returns the cells after the stop's name, for each stop in each of the three tables."""
+    """Returns the cells after each stop's name in the three tables, and the whole route's risks."""
     command = [os.environ["PROGRAM"], "--exact", "-"]
     report = subprocess.check_output(command, input=route_file(), text=True)
     rows = [cells.split() for cells in re.findall(r"^ *\d+  Somewhere(.*)", report, re.MULTILINE)]
     assert len(rows) == 3 * len(STOPS)
-    return [rows[at : at + len(STOPS)] for at in range(0, len(rows), len(STOPS))]
+    tables = [rows[at : at + len(STOPS)] for at in range(0, len(rows), len(STOPS))]
+    return tables, [Fraction(cell) for cell in re.findall(r"Whole route +(\S+)", report)]
 
 
 def let_off(loads, bus, chance):
@@ -48,7 +49,7 @@ def let_off(loads, bus, chance):
     return after
 
 
-def forecast(relief_start):
+def forecast(relief_start, ends_when_left=False):
     loads, table = {(0, 0): 1.0}, []
     for at, (percent, odds) in enumerate(STOPS):
         relief_capacity = RELIEF if at >= relief_start else 0
@@ -60,7 +61,8 @@ def forecast(relief_start):
                 on_main = min(main + waiting, CAPACITY)
                 on_relief = min(relief + main + waiting - on_main, relief_capacity)
                 boarded = on_main + on_relief - main - relief
-                loads[on_main, on_relief] += chance
+                if boarded == waiting or not ends_when_left:
+                    loads[on_main, on_relief] += chance
                 counts = (boarded < waiting, waiting, boarded, waiting - boarded, on_main, on_relief)
                 figures = [figure + chance * count for figure, count in zip(figures, counts)]
         table.append(figures)
@@ -77,12 +79,20 @@ def check_stops(printed, expected):
         assert all(map(isclose, figures, expected[at])), f"stop {at + 1} isn't {expected[at]}"
 
 
-alone, starts, both = printed_tables()
+def check_whole_risk(printed, stops, relief_start):
+    risks = [Fraction(cells[0]) for cells in stops]
+    assert max(risks) <= printed <= sum(risks)
+    assert isclose(printed, sum(stop[0] for stop in forecast(relief_start, ends_when_left=True)))
+
+
+(alone, starts, both), (risk_alone, risk_with_relief) = printed_tables()
 stranded = [Fraction(cells[0]) for cells in starts]
 [best] = [at for at, cells in enumerate(starts) if cells[-1] == "here"]
 assert stranded[best] == min(stranded) < min(stranded[best + 1 :])
 
 check_stops(alone, forecast(len(STOPS)))
 check_stops(both, forecast(best))
+check_whole_risk(risk_alone, alone, len(STOPS))
+check_whole_risk(risk_with_relief, both, best)
 for start in (best, 20, 29):
     assert isclose(stranded[start], sum(left for _, _, _, left, _, _ in forecast(start))), start
