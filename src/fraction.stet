@@ -160,6 +160,38 @@ pub fn sum(fractions: [Fraction]) -> Fraction {
   total
 }
 
+// Multiplies them all by the least number that makes each one whole.
+pub fn in_whole_numbers(fractions: [Fraction]) -> List<Nat> {
+  claim is_in_proportion(result, fractions)
+
+  var factor = nat(1)
+  for at, fraction in fractions {
+    invariant factor.value() > 0
+    invariant every done in fractions[..at] { done.value().times(factor.value()).is_whole() }
+
+    reduced = fraction.times(factor).in_lowest_terms()
+    factor = factor.mul(reduced.denominator)
+  }
+
+  wholes = fractions.map(fraction => fraction.times(factor).whole_part())
+  prove every at, whole in wholes {
+    whole.value() * fractions[at].value().below == fractions[at].value().above * factor.value()
+  }
+
+  wholes
+}
+
+// Any two of the whole numbers have the same odds against each other as their fractions do.
+pub spec fn is_in_proportion(wholes: [Nat], fractions: [Fraction]) -> Bool {
+  wholes.size == fractions.size and every at, whole in wholes {
+    (whole.value() == 0) == (fractions[at].value().above == 0) and every other_at, other in wholes {
+      fractions[at].value()
+        .times(other.value())
+        .same_as(fractions[other_at].value().times(whole.value()))
+    }
+  }
+}
+
 // Writes it in lowest terms, as in 7/4 or 2.
 pub fn Fraction.exact(self) -> Text {
   claim is_written_exactly(@value(), result)

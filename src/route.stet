@@ -7,6 +7,10 @@ import ./ratio { Ratio }
 pub data Route { stops: List<Stop>, capacity: Load }
   where stops.size > 0 and capacity.relief < capacity.main
 
+pub fn Route.is_laid_out_as(self, other: Route) -> Bool {
+  @capacity == other.capacity and @stops.size == other.stops.size
+}
+
 // The capacity wherever the relief bus isn't following.
 pub fn Route.capacity_alone(self) -> Load { Load { main: @capacity.main, relief: 0 } }
 

@@ -297,27 +297,9 @@ spec fn is_in_proportion(queues: [Queue], written: [WrittenQueue]) -> Bool {
   }
 }
 
-// Multiplies all the odds by the least number that makes each one whole.
 fn with_whole_odds(written: [WrittenQueue]) -> List<Queue> {
   claim is_in_proportion(result, written)
 
-  var factor = nat(1)
-  for at, queue in written {
-    invariant factor.value() > 0
-    invariant every done in written[..at] { done.odds.value().times(factor.value()).is_whole() }
-
-    reduced = queue.odds.times(factor).in_lowest_terms()
-    factor = factor.mul(reduced.denominator)
-  }
-
-  queues = written.map(queue => {
-    Queue { people: queue.people, odds: queue.odds.times(factor).whole_part() }
-  })
-
-  prove every at, queue in queues {
-    queue.odds.value() * written[at].odds.value().below
-      == written[at].odds.value().above * factor.value()
-  }
-
-  queues
+  odds = fraction.in_whole_numbers(written.map(queue => queue.odds))
+  List.filled_by(written.size, at => Queue { people: written[at].people, odds: odds[at] })
 }

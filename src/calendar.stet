@@ -1,0 +1,61 @@
+// The kinds of night on which a route runs, and how their figures make those for all nights.
+import big { Nat }
+import ./fraction { Fraction }
+import ./route { Route }
+import ./tally { Tally }
+
+// `odds` is against the other kinds, and `route` has this kind's queues and chances of getting off.
+pub data Kind { name: Text, odds: Nat, route: Route } where not odds.is_zero()
+
+// If a route names no kinds, all its nights are of one kind, whose name is empty.
+pub data Calendar { kinds: List<Kind> }
+  where kinds.size > 0 and kinds.all(kind => kind.route.is_laid_out_as(kinds[0].route))
+
+pub fn Calendar.of_one_kind(take route: Route) -> Calendar {
+  Calendar { kinds: [Kind { name: "", odds: fraction.nat(1), route }] }
+}
+
+// The buses and the stops' names are the same on every kind of night.
+pub fn Calendar.layout(self) -> read Route { @kinds[0].route }
+
+fn Calendar.total_odds(self) -> Nat {
+  var total = Nat.zero()
+  for kind in @kinds { total = total.add(kind.odds) }
+  total
+}
+
+// Given a risk or an average for each kind, returns the one for all nights.
+pub fn Calendar.mix(self, figures: [Fraction]) -> Fraction {
+  require figures.size == @kinds.size
+
+  repeats = @repeats(figures.map(figure => figure.denominator))
+  var count = Nat.zero(), nights = Nat.zero()
+  for at, figure in figures {
+    count = count.add(figure.numerator.mul(repeats[at]))
+    nights = nights.add(figure.denominator.mul(repeats[at]))
+  }
+
+  Fraction { numerator: count, denominator: nights }
+}
+
+// The same, for all the figures of one stop.
+pub fn Calendar.mix_tallies(self, tallies: [Tally]) -> Tally {
+  require tallies.size == @kinds.size
+
+  repeats = @repeats(tallies.map(tally => tally.nights))
+  var mixed = Tally.empty()
+  for at, tally in tallies { mixed.add(tally, repeats[at]) }
+  mixed
+}
+
+// Each kind was counted over its own number of nights. This finds how many times to repeat those,
+// so that the kinds come in proportion to their odds. It uses the least numbers that will do, since
+// the product of all the kinds' nights would be very long.
+fn Calendar.repeats(self, nights: [Nat]) -> List<Nat> {
+  require nights.size == @kinds.size
+
+  fraction.in_whole_numbers(List.filled_by(nights.size, at => Fraction {
+    numerator: @kinds[at].odds,
+    denominator: nights[at],
+  }))
+}
