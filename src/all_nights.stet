@@ -3,6 +3,7 @@ import parallel
 import ./calendar { Calendar }
 import ./forecast
 import ./fraction { Fraction }
+import ./meaning { Figure }
 import ./risk
 import ./route { Route }
 import ./tally { Tally }
@@ -14,8 +15,31 @@ pub data Forecast {
 
 pub data Forecasts { kinds: List<Forecast>, overall: Forecast }
 
+// Each kind's figures are its true ones, and those for all nights are the kinds' own, weighted by
+// their shares.
+pub spec fn Forecasts.are_true(self, calendar: Calendar, relief_start: Size?) -> Bool {
+  @kinds.size == calendar.kinds.size
+    and (every at, kind in @kinds { kind.is_true(calendar.kinds[at].route, relief_start) })
+    and @overall.is_true_overall(calendar, relief_start)
+}
+
+pub spec fn Forecast.is_true(self, route: Route, relief_start: Size?) -> Bool {
+  forecast.is_true_forecast(@tallies, route, relief_start)
+}
+
+pub spec fn Forecast.is_true_overall(self, calendar: Calendar, relief_start: Size?) -> Bool {
+  @tallies.size == calendar.layout().stops.size and every figure: Figure {
+    forecast.total(@tallies, figure).same_as(calendar.answer(relief_start, figure, none))
+      and every at, tally in @tallies {
+        tally.average(figure).same_as(calendar.answer(relief_start, figure, at))
+      }
+  }
+}
+
 // `relief_start` is the index of the stop where the relief bus joins, or none if it doesn't.
 pub fn follow(calendar: Calendar, relief_start: Size?) -> Forecasts {
+  claim result.are_true(calendar, relief_start)
+
   kinds = calendar.kinds.map(kind => follow_kind(kind.route, relief_start))
   tallies = parallel.filled_by(calendar.layout().stops.size, at => {
     calendar.mix_tallies(kinds.map(kind => kind.tallies[at]))

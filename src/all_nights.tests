@@ -1,9 +1,9 @@
 import ./calendar { Kind }
-import ./route_file
+import ./helpers { plain_route }
 
 fn kind_with(name: Str, waiting: Int) -> Kind {
   stop = "stop A | off 0 | waiting {waiting}\n"
-  Kind { name, odds: fraction.nat(1), route: route_file.parse("capacity 10\n{stop}{stop}") }
+  Kind { name, odds: fraction.nat(1), route: plain_route("capacity 10\n{stop}{stop}") }
 }
 
 // With the counts pooled as `waiting 2 8`, the risk would be 1/4, and 3/2 would be stranded.

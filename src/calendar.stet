@@ -1,6 +1,8 @@
 // The kinds of night on which a route runs, and how their figures make those for all nights.
 import big { Nat }
 import ./fraction { Fraction }
+import ./meaning { Figure, Question }
+import ./ratio { Ratio }
 import ./route { Route }
 import ./tally { Tally }
 
@@ -18,10 +20,27 @@ pub fn Calendar.of_one_kind(take route: Route) -> Calendar {
 // The buses and the stops' names are the same on every kind of night.
 pub fn Calendar.layout(self) -> read Route { @kinds[0].route }
 
-fn Calendar.total_odds(self) -> Nat {
-  var total = Nat.zero()
-  for kind in @kinds { total = total.add(kind.odds) }
-  total
+// Weights each kind's figure by that kind's share of all nights.
+pub spec fn Calendar.weighted(self, figures: [Ratio]) -> Ratio {
+  opaque
+  by_odds(@kinds, figures).over(odds_total(@kinds))
+}
+
+spec fn by_odds(kinds: [Kind], figures: [Ratio]) -> Ratio {
+  last = kinds.size - 1
+  figure = figures.get(last) else return Ratio.zero()
+  by_odds(kinds[..last], figures).plus(figure.times(kinds[last].odds.value()))
+}
+
+pub spec fn odds_total(kinds: [Kind]) -> Int { kinds.sum(kind => kind.odds.value()) }
+
+// What a figure comes to over all nights, at one stop or at all of them added up.
+pub spec fn Calendar.answer(self, relief_start: Size?, figure: Figure, stop: Size?) -> Ratio {
+  @weighted(@kinds.map(kind => Question { route: kind.route, relief_start, figure, stop }.answer()))
+}
+
+pub spec fn Calendar.stranded(self, relief_start: Size?) -> Ratio {
+  @answer(relief_start, :left, none)
 }
 
 // Given a risk or an average for each kind, returns the one for all nights.

@@ -1,7 +1,7 @@
-import ./route_file
+import ./helpers { plain_route }
 
 fn with_odds(all_odds: [Size]) -> Calendar {
-  route = route_file.parse("capacity 2\nstop A | off 0 | waiting 1")
+  route = plain_route("capacity 2\nstop A | off 0 | waiting 1")
   Calendar { kinds: all_odds.map(odds => Kind { name: "K", odds: fraction.nat(odds), route }) }
 }
 

@@ -1,5 +1,5 @@
 import ./model { SmallRoute }
-import ./route_file
+import ./helpers { plain_route }
 
 // The risk, and the averages waiting, boarding, left, on the main bus and on the relief bus.
 fn figures(tally: Tally) -> List<Text> {
@@ -14,7 +14,7 @@ fn figures(tally: Tally) -> List<Text> {
 }
 
 test "a route worked out by hand" {
-  route = route_file.parse("""
+  route = plain_route("""
     capacity 2
     stop A | off 0 | waiting 1 3
     stop B | off 1/2 | waiting 1
@@ -28,14 +28,14 @@ test "a route worked out by hand" {
 }
 
 test "the places of those who get off are free at the same stop" {
-  route = route_file.parse("capacity 3\nstop A | off 0 | waiting 3\nstop B | off 1 | waiting 3")
+  route = plain_route("capacity 3\nstop A | off 0 | waiting 3\nstop B | off 1 | waiting 3")
   expect figures(follow(route, none)[1]) == ["0", "3", "3", "0", "3", "0"]
 }
 
 test "the largest capacity, or the largest queue, takes no longer than a small one" {
   most = Size.largest()
-  roomy = route_file.parse("capacity {most}\nstop A | off 0 | waiting 2")
-  crowded = route_file.parse("capacity 2\nstop A | off 0 | waiting {most}")
+  roomy = plain_route("capacity {most}\nstop A | off 0 | waiting 2")
+  crowded = plain_route("capacity 2\nstop A | off 0 | waiting {most}")
   expect stranded(follow(roomy, 0)).exact() == "0"
   expect stranded(follow(crowded, 0)).exact() == "{most - 3}"
 }
@@ -49,7 +49,7 @@ test "so is every figure on the model's busiest route" {
 }
 
 fn expect_modeled_figures(small: SmallRoute) {
-  route = route_file.parse(small.file())
+  route = plain_route(small.file())
   expect follow(route, none).map(figures) == small.play(none).map(stop => stop.exact())
   for start in 0..small.stops.size {
     expect follow(route, start).map(figures) == small.play(start).map(stop => stop.exact())

@@ -41,8 +41,8 @@ fn main() -> u8 {
   }
 
   text = contents.utf8() else return Failure.unreadable.report("the route isn't UTF-8 text")
-  route = route_file.parse(text) catch e { return Failure.mistake_in_route.report(e.message()) }
-  output = report.write(route, if options.exact { :exact } else { :rounded })
+  calendar = route_file.parse(text) catch e { return Failure.mistake_in_route.report(e.message()) }
+  output = report.write(calendar, if options.exact { :exact } else { :rounded })
   io.with_stdout(print => print(output)) catch e {
     return Failure.output_lost.report("the output is incomplete: {e}")
   }

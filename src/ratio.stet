@@ -19,6 +19,12 @@ pub spec fn Ratio.plus(self, other: Ratio) -> Ratio {
 
 pub spec fn Ratio.times(self, factor: Int) -> Ratio { Ratio { ..self, above: @above * factor } }
 
+pub spec fn Ratio.over(self, divisor: Int) -> Ratio {
+  require divisor > 0
+
+  Ratio { ..self, below: @below * divisor }
+}
+
 pub spec fn Ratio.is_whole(self) -> Bool { @above % @below == 0 }
 
 pub spec fn total(ratios: [Ratio]) -> Ratio {

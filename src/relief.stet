@@ -7,56 +7,59 @@
 part proofs/relief
 
 import big { Nat }
+import parallel
 import ./alighting
+import ./all_nights { Forecasts }
 import ./boarding { Load, board }
+import ./calendar { Calendar }
 import ./forecast { Buses }
 import ./fraction { Fraction, is_less, nat }
 import ./grid { Grid }
 import ./meaning { Figure, Question, stranded_question }
 import ./ratio { Ratio }
 import ./route { Queue, Route, Stop }
-import ./tally { Tally }
 
 pub data Plan {
-  stranded: List<Fraction>,  // the average for the whole route, if it joins at each stop
-  start: Size,               // the index of the best of those stops
-  tallies: List<Tally>,      // the forecast if it joins there
+  // the average for the whole route on all nights, if it joins at each stop
+  stranded: List<Fraction>,
+  start: Size,           // the index of the best of those stops
+  forecasts: Forecasts,  // if it joins there
 }
 
 pub fn Plan.fewest(self) -> read Fraction { @stranded[@start] }
 
-pub fn plan(route: Route) -> Plan {
-  claim result.stranded.size == route.stops.size
+// The relief bus is timetabled, so it has one start for all kinds of night.
+pub fn plan(calendar: Calendar) -> Plan {
+  spec stops = calendar.layout().stops.size
+  claim result.stranded.size == stops
   claim is_last_of_fewest(result.stranded, result.start)
-  claim are_true_averages(result.stranded, route)
-  claim forecast.is_true_forecast(result.tallies, route, result.start)
-  claim result.fewest().value().same_as(stranded_question(route, result.start).answer())
+  claim every start, average in result.stranded {
+    average.value().same_as(calendar.stranded(start))
+  }
+
+  claim result.forecasts.are_true(calendar, result.start)
+  claim result.fewest().value().same_as(calendar.stranded(result.start))
 
   // Wherever else it joined, at least as many people would be stranded.
-  claim every other in 0..route.stops.size {
-    not stranded_question(route, other)
-      .answer()
-      .is_below(stranded_question(route, result.start).answer())
+  claim every other in 0..stops {
+    not calendar.stranded(other).is_below(calendar.stranded(result.start))
   }
 
   // Sending it never strands more people than not sending it.
-  claim not stranded_question(route, none)
-    .answer()
-    .is_below(stranded_question(route, result.start).answer())
+  claim not calendar.stranded(none).is_below(calendar.stranded(result.start))
 
-  stranded = stranded_by_start(route)
+  by_kind = calendar.kinds.map(kind => stranded_by_start(kind.route))
+  stranded = parallel.filled_by(calendar.layout().stops.size, start => {
+    calendar.mix(by_kind.map(averages => averages[start]))
+  })
+
   start = best_start(stranded)
-  prove every other in 0..route.stops.size {
-    not stranded_question(route, other).answer().is_below(stranded_question(route, start).answer())
-  }
-
-  proof beats_none(route, start)
-  tallies = forecast.follow(route, start)
-  if forecast.stranded(tallies).compare(stranded[start]) != 0 {
+  forecasts = all_nights.follow(calendar, start)
+  if forecast.stranded(forecasts.overall.tallies).compare(stranded[start]) != 0 {
     panic("the forward and backward passes disagree about the best start")
   }
 
-  Plan { stranded, start, tallies }
+  Plan { stranded, start, forecasts }
 }
 
 // Each start's average is the one from playing out every night with the relief bus joining there.

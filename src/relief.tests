@@ -1,3 +1,4 @@
+import ./helpers { plain_route }
 import ./model { SmallRoute }
 import ./route_file
 
@@ -42,7 +43,7 @@ test "on a longer route, each start agrees with following both buses from it" (
   stops: [(Percent, Crowd, Crowd); 6],
 ) {
   lines = stops.map(((off, usual, rare)) => "stop S | off {off}% | waiting {usual}:7 {rare}:2 9:1")
-  route = route_file.parse("capacity 8\nrelief 3\n{lines.join("\n")}")
+  route = plain_route("capacity 8\nrelief 3\n{lines.join("\n")}")
   stranded = stranded_by_start(route)
   alone = forecast.stranded(forecast.follow(route, none))
   for start, people in stranded {

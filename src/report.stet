@@ -1,66 +1,70 @@
 // Writes the forecast for a supervisor to read.
 import unicode
+import ./all_nights { Forecast }
+import ./calendar { Calendar }
 import ./forecast { Totals }
 import ./fraction { Fraction, is_written_exactly, is_written_rounded, nat }
-import ./meaning { stranded_question }
 import ./ratio { Ratio }
 import ./relief { Plan }
-import ./risk
 import ./route { Route }
 import ./tally { Tally }
 
 pub type Precision = rounded | exact
 
-pub fn write(route: Route, precision: Precision) -> Text {
-  spec truly_stranded = stranded_question(route, none).answer()
+pub fn write(calendar: Calendar, precision: Precision) -> Text {
+  spec truly_stranded = calendar.stranded(none)
 
   // The report never says that all is well, or goes without a relief bus, if anyone can be left.
   claim (worst_stop called) == (truly_stranded.above != 0)
-  claim (relief.plan(route) called) == (truly_stranded.above != 0 and route.capacity.relief > 0)
+  claim (relief.plan(calendar) called)
+    == (truly_stranded.above != 0 and calendar.layout().capacity.relief > 0)
 
   // The riskiest stop, and the figure that the relief bus cuts, are those of the night bus alone.
-  claim before worst_stop(_, tallies, _) { forecast.is_true_forecast(tallies, route, none) }
-  claim before relief_paragraphs(_, stranded, _) { stranded.value().same_as(truly_stranded) }
+  claim before worst_stop(_, shown, _) { shown.is_true_overall(calendar, none) }
+  claim before relief_paragraphs(_, _, stranded, _) { stranded.value().same_as(truly_stranded) }
 
-  alone = forecast.follow(route, none)
+  route = calendar.layout()
+  alone = all_nights.follow(calendar, none)
   var paragraphs: List<Text> = [
     "The night bus alone, with room for {route.capacity.main}\n",
-    stops_table(route, alone, risk.on_whole_route(route, none), precision),
+    stops_table(route, alone.overall, precision),
     "Risk is the chance that someone is left. The rest are people on an average night.\n",
   ]
 
-  stranded_alone = forecast.stranded(alone)
-  proof ratio.same_through(stranded_alone.value(), forecast.total(alone, :left), truly_stranded)
+  stranded_alone = forecast.stranded(alone.overall.tallies)
+  proof ratio.same_through(
+    stranded_alone.value(),
+    forecast.total(alone.overall.tallies, :left),
+    truly_stranded,
+  )
   prove stranded_alone.is_zero() == (truly_stranded.above == 0)
   if stranded_alone.is_zero() {
     paragraphs.push("Nobody is ever left behind, so no relief bus is needed.\n")
+  } else if route.capacity.relief == 0 {
+    paragraphs.push(worst_stop(route, alone.overall, precision))
+    paragraphs.push("No relief bus was tried, since its capacity is 0.\n")
   } else {
-    paragraphs.push(worst_stop(route, alone, precision))
-    paragraphs.append(relief_paragraphs(route, stranded_alone, precision))
+    paragraphs.push(worst_stop(route, alone.overall, precision))
+    plan = relief.plan(calendar)
+    paragraphs.append(relief_paragraphs(route, plan, stranded_alone, precision))
   }
 
   paragraphs.join("\n")
 }
 
-fn relief_paragraphs(route: Route, stranded_alone: Fraction, precision: Precision) -> List<Text> {
-  if route.capacity.relief == 0 {
-    return ["No relief bus was tried, since its capacity is 0.\n"]
-  }
-
-  plan = relief.plan(route)
+fn relief_paragraphs(
+  route: Route,
+  plan: Plan,
+  stranded_alone: Fraction,
+  precision: Precision,
+) -> List<Text> {
   start = stop_label(route, plan.start)
   (before, after) = (precision.people(stranded_alone), precision.people(plan.fewest()))
   [
     "Each start for a relief bus with room for {route.capacity.relief}\n",
     starts_table(route, plan, stranded_alone, precision),
     "Both buses, with the relief bus from {start}\n",
-    stops_table(
-      route,
-      plan.tallies,
-      risk.on_whole_route(route, plan.start),
-      precision,
-      has_relief: true,
-    ),
+    stops_table(route, plan.forecasts.overall, precision, has_relief: true),
     """
       The relief bus should join at {start}.
       That cuts the average number stranded from {before} to {after}.
@@ -91,14 +95,13 @@ fn start_cells(stranded: Fraction, plan: Plan, precision: Precision) -> List<Tex
 
 fn stops_table(
   route: Route,
-  tallies: [Tally],
-  whole_risk: Fraction,
+  shown: Forecast,
   precision: Precision,
   has_relief: Bool = false,
 ) -> Text {
   var rows: List<List<Text>> = [["#", "Stop", "Risk", "Waiting", "Boarded", "Left", "On the bus"]]
   if has_relief { rows[0].push("On relief") }
-  for at, tally in tallies {
+  for at, tally in shown.tallies {
     var row: List<Text> = ["{at + 1}", route.stops[at].name, precision.chance(tally.risk())]
     for count in [tally.waiting, tally.boarded, tally.left, tally.main_load] {
       row.push(precision.people(tally.per_night(count)))
@@ -111,18 +114,18 @@ fn stops_table(
     rows.push(row)
   }
 
-  totals = Totals.of(tallies)
-  label: List<Text> = ["", "Whole route", precision.chance(whole_risk)]
+  totals = Totals.of(shown.tallies)
+  label: List<Text> = ["", "Whole route", precision.chance(shown.risk)]
   rows.push(
     label + [totals.waiting, totals.boarded, totals.left].map(total => precision.people(total))
   )
   aligned(rows)
 }
 
-fn worst_stop(route: Route, tallies: [Tally], precision: Precision) -> Text {
-  worst = riskiest(tallies)
-  highest = tallies[worst].risk()
-  "The risk is highest at {stop_label(route, worst)}: {precision.chance(highest)}.\n"
+fn worst_stop(route: Route, shown: Forecast, precision: Precision) -> Text {
+  worst = riskiest(shown.tallies)
+  risk = shown.tallies[worst].risk()
+  "The risk is highest at {stop_label(route, worst)}: {precision.chance(risk)}.\n"
 }
 
 // Of stops that tie, it picks the first.

@@ -34,13 +34,13 @@ test "a Hebrew name with a direction mark isn't garbled in the advice" {
 }
 
 test "whatever a name holds, it's printed safely, and the same way everywhere" {
-  var route = route_file.parse("capacity 2\nstop A | off 0 | waiting 4")
+  var calendar = route_file.parse("capacity 2\nstop A | off 0 | waiting 4")
   for code in 0..=0xFFFF {
     char = Char.of(u32(code)) else continue
     if not char.is_unsafe_to_print() and not unicode.is_default_ignorable(char) { continue }
 
-    route.stops[0].name = "[A{char}B]"
-    names = write(route, :rounded).split('[').list()[1..].map(rest => "{rest.cut(']').0}")
+    calendar.kinds[0].route.stops[0].name = "[A{char}B]"
+    names = write(calendar, :rounded).split('[').list()[1..].map(rest => "{rest.cut(']').0}")
     expect names == List.filled(6, names[0])  // Three tables and three sentences name it.
     expect not names[0].char_list().any(shown => shown.is_unsafe_to_print())
   }

@@ -1,8 +1,8 @@
 import ./model { SmallRoute }
-import ./route_file
+import ./helpers { plain_route }
 
 fn risk_of(text: Str, relief_start: Size?) -> Text {
-  on_whole_route(route_file.parse(text), relief_start).exact()
+  on_whole_route(plain_route(text), relief_start).exact()
 }
 
 test "a night on which people are left at two stops counts once" {

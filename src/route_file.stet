@@ -4,6 +4,7 @@
 //     relief 12
 //     stop Market Square | off 10% | waiting 10:25% 20:50% 30:25%
 import ./boarding { Load }
+import ./calendar { Calendar }
 import ./fraction { Fraction, nat, number_in, whole_in }
 import ./ratio { Ratio }
 import ./route { Queue, RiderOdds, Route, Stop }
@@ -55,8 +56,8 @@ fn Problem.message(self) -> Text {
 type Draft { capacity: Size? = none, relief: Relief? = none, stops: List<Stop> = [] }
 type Relief { capacity: Size, line_number: Int }
 
-pub fn parse(text: Str) -> Route {
-  claim if succeeds { is_route_in(result, text.lines()) }
+pub fn parse(text: Str) -> Calendar {
+  claim if succeeds { is_route_in(result.layout(), text.lines()) }
 
   // A misspelled line is never skipped.
   claim if succeeds {
@@ -75,7 +76,7 @@ pub fn parse(text: Str) -> Route {
     draft.add(line.trim(), line_number) catch problem { fail Mistake { problem, line_number } }
   }
 
-  draft.finish()
+  Calendar.of_one_kind(draft.finish())
 }
 
 // The route has a stop for each stop line, in order, and the capacities that are written.

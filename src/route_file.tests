@@ -1,3 +1,5 @@
+import ./helpers { plain_route }
+
 const sample = """
   # The last bus
   capacity 40
@@ -7,7 +9,7 @@ const sample = """
   """
 
 fn queues_of(odds: Str) -> List<(Int, Text)> {
-  route = parse("capacity 4\nstop A | off 0 | waiting {odds}")
+  route = plain_route("capacity 4\nstop A | off 0 | waiting {odds}")
   route.stops[0].queues.map(queue => (Int(queue.people), queue.odds.decimal()))
 }
 
@@ -17,7 +19,7 @@ fn complaint(text: Str) -> Text {
 }
 
 test "a route is read with its odds as whole numbers" {
-  route = parse(sample)
+  route = plain_route(sample)
   expect route.capacity == Load { main: 40, relief: 12 }
   expect route.stops.map(stop => stop.name) == ["Café #2"]
   expect route.stops[0].rider == RiderOdds { gets_off: nat(1), stays_on: nat(7) }
@@ -54,7 +56,7 @@ table SampleLine | text: Str {
   stray_number   | "40"
 }
 
-fn route_in(text: Str) -> Route? {
+fn route_in(text: Str) -> Calendar? {
   parse(text) catch _ { return none }
 }
 
@@ -78,8 +80,8 @@ test "whole odds are relative, in any order, and may repeat a number" {
 test "a queue that never happens is dropped" { expect queues_of("1:100% 99:0") == [(1, "1")] }
 
 test "the relief bus is half the size, rounded down, unless it's given" {
-  expect parse("capacity 9\nstop A | off 0 | waiting 1").capacity.relief == 4
-  expect parse("capacity 1\nstop A | off 0 | waiting 1").capacity.relief == 0
+  expect plain_route("capacity 9\nstop A | off 0 | waiting 1").capacity.relief == 4
+  expect plain_route("capacity 1\nstop A | off 0 | waiting 1").capacity.relief == 0
 }
 
 test "a mistake in a line is refused, with that line's number" {

@@ -123,7 +123,7 @@ proof fn Outlook.costs_on_boarding(
   }
 }
 
-proof fn beats_none(route: Route, start: Size) {
+pub proof fn beats_none(route: Route, start: Size) {
   spec chosen = stranded_question(route, start).answer()
 
   require not stranded_question(route, route.stops.size - 1).answer().is_below(chosen)
