@@ -2,14 +2,16 @@
 //
 //     capacity 40
 //     relief 12
-//     stop Market Square | off 10% | waiting 10:25% 20:50% 30:25%
+//     night Quiet | odds 6
+//     night Match day
+//     stop Market Square | off 10% | waiting 2 5 ; 10:25% 20:50% 30:25%
 import ./boarding { Load }
-import ./calendar { Calendar }
-import ./fraction { Fraction, nat, number_in, whole_in }
+import ./calendar { Calendar, Kind }
+import ./fraction { Fraction, number_in, whole_in }
 import ./ratio { Ratio }
 import ./route { Queue, RiderOdds, Route, Stop }
 
-// `line_number` is none if the mistake is that something is missing from the file.
+// `line_number` is none if the mistake isn't in any one line.
 pub data Mistake { problem: Problem, line_number: Int? = none }
 
 pub type Problem =
@@ -23,6 +25,12 @@ pub type Problem =
   | not_odds(Text)
   | wrong_total(Fraction)
   | no_queues
+  | not_a_kind
+  | kind_given_twice(Text)
+  | zero_odds
+  | wrong_total_of_kinds(Fraction)
+  | empty_entry(Text)
+  | wrong_entries(keyword: Text, entries: Size, kinds: Size)
   | zero_capacity
   | relief_too_large
   | no_capacity
@@ -36,7 +44,8 @@ pub fn Mistake.message(self) -> Text {
 fn Problem.message(self) -> Text {
   match self {
     :odd_line_ending => "it has an unusual line break. Save the file with LF or CR LF line endings"
-    :unknown_line(word) => "a line begins with capacity, relief, stop or #, and not \"{word}\""
+    :unknown_line(word) =>
+      "a line begins with capacity, relief, night, stop or #, and not \"{word}\""
     :given_twice(word) => "there's already a {word} line"
     :not_a_count(text) => "\"{text}\" isn't a whole number of people"
     :count_too_large(text) => "{text} is too many people to count"
@@ -45,6 +54,18 @@ fn Problem.message(self) -> Text {
     :not_odds(text) => "the odds in \"{text}\" should be a number such as 3, 25%, 0.25 or 1/4"
     :wrong_total(total) => "the chances after \"waiting\" add up to {total.exact()}, and not to 1"
     :no_queues => "some number waiting needs odds above 0. If nobody waits, write \"waiting 0\""
+    :not_a_kind => "write a kind of night as in \"night Match day\" or \"night Quiet | odds 6\""
+    :kind_given_twice(name) => "there's already a kind of night called \"{name}\""
+    :zero_odds => "a kind of night needs odds above 0"
+    :wrong_total_of_kinds(total) => {
+      "the chances of the kinds of night add up to {total.exact()}, and not to 1"
+    }
+    :empty_entry(keyword) => "an entry after \"{keyword}\" is empty"
+    :wrong_entries(keyword, entries, kinds) => {
+      named = kinds.with_noun("night line", "night lines")
+      "\"{keyword}\" has {entries} entries, but the route has {named}. "
+        + "Give one entry, or one for each kind of night"
+    }
     :zero_capacity => "the bus needs room for at least one rider"
     :relief_too_large => "the relief bus has to be smaller than the night bus"
     :no_capacity => "the route needs a line such as \"capacity 40\""
@@ -53,11 +74,21 @@ fn Problem.message(self) -> Text {
 }
 
 // What the lines so far have said.
-type Draft { capacity: Size? = none, relief: Relief? = none, stops: List<Stop> = [] }
+type Draft {
+  capacity: Size? = none,
+  relief: Relief? = none,
+  kinds: List<WrittenKind> = [],
+  stops: List<WrittenStop> = [],
+}
+
 type Relief { capacity: Size, line_number: Int }
+type WrittenKind { name: Text, odds: WrittenOdds }
+
+// `off` and `waiting` each have one entry for all kinds of night, or should have one for each.
+type WrittenStop { name: Text, off: List<RiderOdds>, waiting: List<List<Queue>>, line_number: Int }
 
 pub fn parse(text: Str) -> Calendar {
-  claim if succeeds { is_route_in(result.layout(), text.lines()) }
+  claim if succeeds { is_calendar_in(result, text.lines()) }
 
   // A misspelled line is never skipped.
   claim if succeeds {
@@ -68,7 +99,8 @@ pub fn parse(text: Str) -> Calendar {
   var draft = Draft {}
   for index, line in lines {
     invariant every done in lines[..index] { is_known(done.trim()) }
-    invariant are_stops_in(draft.stops, after_each("stop", lines[..index]))
+    invariant are_kinds_spelled(draft.kinds, after_each("night", lines[..index]))
+    invariant are_stops_spelled(draft.stops, after_each("stop", lines[..index]))
     invariant is_count_in(draft.capacity, after_each("capacity", lines[..index]))
     invariant is_count_in(draft.relief?.capacity, after_each("relief", lines[..index]))
 
@@ -76,21 +108,31 @@ pub fn parse(text: Str) -> Calendar {
     draft.add(line.trim(), line_number) catch problem { fail Mistake { problem, line_number } }
   }
 
-  Calendar.of_one_kind(draft.finish())
+  draft.finish()
+}
+
+// There's a kind for each night line, in order, or else just one, and each has its own entries.
+spec fn is_calendar_in(calendar: Calendar, lines: [[u8]]) -> Bool {
+  are_kinds_in(calendar.kinds, after_each("night", lines))
+    and every at, kind in calendar.kinds { is_route_in(kind.route, lines, at, calendar.kinds.size) }
 }
 
 // The route has a stop for each stop line, in order, and the capacities that are written.
-spec fn is_route_in(route: Route, lines: [[u8]]) -> Bool {
+spec fn is_route_in(route: Route, lines: [[u8]], kind: Int, kinds: Int) -> Bool {
   Load { main, relief } = route.capacity
   reliefs = after_each("relief", lines)
-  are_stops_in(route.stops, after_each("stop", lines))
+  are_stops_in(route.stops, after_each("stop", lines), kind, kinds)
     and is_count_in(main, after_each("capacity", lines))
     and if reliefs.is_empty() { relief == main / 2 } else { is_count_in(relief, reliefs) }
 }
 
 spec fn is_known(line: [u8]) -> Bool {
   word = line.word_list().first() else return true
-  word == "capacity" or word == "relief" or word == "stop" or word.starts_with("#")
+  word == "capacity"
+    or word == "relief"
+    or word == "night"
+    or word == "stop"
+    or word.starts_with("#")
 }
 
 // The rest of each line whose first word is this one.
@@ -103,8 +145,34 @@ spec fn rest_after(keyword: [u8], line: [u8]) -> [u8]? {
   (line.strip_prefix(keyword) else line).trim()
 }
 
-spec fn are_stops_in(stops: [Stop], texts: [[u8]]) -> Bool {
-  stops.size == texts.size and every at, stop in stops { is_stop_in(stop, texts[at]) }
+spec fn are_stops_in(stops: [Stop], texts: [[u8]], kind: Int, kinds: Int) -> Bool {
+  stops.size == texts.size and every at, stop in stops { is_stop_in(stop, texts[at], kind, kinds) }
+}
+
+spec fn are_stops_spelled(stops: [WrittenStop], texts: [[u8]]) -> Bool {
+  stops.size == texts.size and every at, stop in stops { is_stop_spelled(stop, texts[at]) }
+}
+
+// The kinds have the names that are written, and odds in the same proportions.
+spec fn are_kinds_in(kinds: [Kind], texts: [[u8]]) -> Bool {
+  if texts.is_empty() { return kinds.size == 1 and kinds[0].name.is_empty() }
+
+  any written: List<WrittenKind> {
+    are_kinds_spelled(written, texts) and are_kinds_of(kinds, written)
+  }
+}
+
+spec fn are_kinds_of(kinds: [Kind], written: [WrittenKind]) -> Bool {
+  adds_up(written.map(kind => kind.odds))
+    and kinds.map(kind => kind.name) == written.map(kind => kind.name)
+    and fraction.is_in_proportion(
+      kinds.map(kind => kind.odds),
+      written.map(kind => kind.odds.number),
+    )
+}
+
+spec fn are_kinds_spelled(kinds: [WrittenKind], texts: [[u8]]) -> Bool {
+  kinds.size == texts.size and every at, kind in kinds { is_kind_spelled(kind, texts[at]) }
 }
 
 // The count is written just once, or else it's none and isn't written.
@@ -134,12 +202,17 @@ fn Draft.add(edit self, line: Str, line_number: Int) {
       if @relief is not none { fail Problem.given_twice(keyword) }
       @relief = Relief { capacity: parse_count(rest), line_number }
     }
-    "stop" => @stops.push(parse_stop(rest))
+    "night" => {
+      kind = parse_kind(rest)
+      if @kinds.any(other => other.name == kind.name) { fail Problem.kind_given_twice(kind.name) }
+      @kinds.push(kind)
+    }
+    "stop" => @stops.push(parse_stop(rest, line_number))
     else => fail Problem.unknown_line(keyword)
   }
 }
 
-fn Draft.finish(take self) -> Route {
+fn Draft.finish(self) -> Calendar {
   main = @capacity else fail Mistake { problem: :no_capacity }
   if @stops.is_empty() { fail Mistake { problem: :no_stops } }
   if @relief is some(relief) and relief.capacity >= main {
@@ -147,7 +220,44 @@ fn Draft.finish(take self) -> Route {
   }
 
   capacity = Load { main, relief: @relief?.capacity else (main / 2) }
-  Route { stops: @stops, capacity }
+  if @kinds.is_empty() { return Calendar.of_one_kind(@route_on(0, capacity)) }
+
+  if wrong_total(@kinds.map(kind => kind.odds)) is some(total) {
+    fail Mistake { problem: :wrong_total_of_kinds(total) }
+  }
+
+  odds = fraction.in_whole_numbers(@kinds.map(kind => kind.odds.number))
+  var kinds = List<Kind>()
+  for at, kind in @kinds {
+    kinds.push(Kind { name: kind.name, odds: odds[at], route: @route_on(at, capacity) })
+  }
+
+  Calendar { kinds }
+}
+
+fn Draft.route_on(self, kind: Size, capacity: Load) -> Route {
+  stops = @stops.map(stop => {
+    stop.on(kind, @kinds.size) catch problem {
+      fail Mistake { problem, line_number: stop.line_number }
+    }
+  })
+
+  Route { stops, capacity }
+}
+
+// `kinds` is the number of night lines.
+fn WrittenStop.on(self, kind: Size, kinds: Size) -> Stop {
+  Stop {
+    name: @name,
+    rider: @off[entry_for(kind, kinds, "off", @off.size)],
+    queues: @waiting[entry_for(kind, kinds, "waiting", @waiting.size)],
+  }
+}
+
+fn entry_for(kind: Size, kinds: Size, keyword: Str, entries: Size) -> Size {
+  if entries == 1 { return 0 }
+  if entries != kinds { fail Problem.wrong_entries(keyword, entries, kinds) }
+  kind
 }
 
 fn parse_count(text: Str) -> Size {
@@ -162,31 +272,113 @@ fn parse_count(text: Str) -> Size {
   Size.of(number) else fail Problem.count_too_large(text)
 }
 
-fn parse_stop(text: Str) -> Stop {
-  claim if succeeds { is_stop_in(result, text) }
+fn parse_kind(text: Str) -> WrittenKind {
+  claim if succeeds { is_kind_spelled(result, text) }
+
+  (name, after_bar) = text.cut('|')
+  words = (after_bar else "odds 1").words().list()
+  ["odds", written] = words else fail Problem.not_a_kind
+  if name.is_blank() { fail Problem.not_a_kind }
+
+  odds = parse_odds(written) else fail Problem.not_odds(written)
+  if odds.number.is_zero() { fail Problem.zero_odds }
+  WrittenKind { name: name.trim(), odds }
+}
+
+spec fn is_kind_spelled(kind: WrittenKind, text: [u8]) -> Bool {
+  opaque
+
+  (name, after_bar) = text.cut('|')
+  words = (after_bar else "odds 1").word_list()
+  kind.name.bytes == name.trim() and words.size == 2 and are_odds_spelled(kind.odds, words[1])
+}
+
+fn parse_stop(text: Str, line_number: Int) -> WrittenStop {
+  claim if succeeds { is_stop_spelled(result, text) }
 
   parts = text.split('|').list()
   [name, off_part, waiting_part] = parts else fail Problem.not_a_stop
-  off = off_part.words().list()
-  waiting = waiting_part.words().list()
-  ["off", chance] = off else fail Problem.not_a_stop
-  if name.is_blank() or waiting.first() != "waiting" { fail Problem.not_a_stop }
+  if name.is_blank() { fail Problem.not_a_stop }
 
-  Stop { name: name.trim(), rider: parse_rider_odds(chance), queues: parse_queues(waiting[1..]) }
+  off = parse_entries("off", off_part)
+  waiting = parse_entries("waiting", waiting_part)
+  WrittenStop {
+    name: name.trim(),
+    off: off.map(entry => parse_off(entry)),
+    waiting: waiting.map(entry => parse_waiting(entry)),
+    line_number,
+  }
 }
 
-// The stop has the name, the chance of getting off and all the queues that the text gives.
-spec fn is_stop_in(stop: Stop, text: [u8]) -> Bool {
+spec fn is_stop_spelled(stop: WrittenStop, text: [u8]) -> Bool {
   opaque
 
   [name, off_part, waiting_part] = text.parts('|') else return false
-  (off, waiting) = (off_part.word_list(), waiting_part.word_list())
+  (off, waiting) = (entries_in("off", off_part), entries_in("waiting", waiting_part))
   stop.name.bytes == name.trim()
-    and off.size == 2
-    and number_in(off[1]) is some(chance)
-    and chance.same_as(stop.rider.chance_of_getting_off())
-    and waiting.size > 0
-    and are_queues_in(stop.queues, waiting[1..])
+    and stop.off.size == off.size
+    and (every at, rider in stop.off { is_off_in(rider, off[at]) })
+    and stop.waiting.size == waiting.size
+    and every at, queues in stop.waiting { is_waiting_in(queues, waiting[at]) }
+}
+
+// The stop has the name that the text gives, and this kind's chance of getting off and queues.
+spec fn is_stop_in(stop: Stop, text: [u8], kind: Int, kinds: Int) -> Bool {
+  opaque
+
+  [name, off_part, waiting_part] = text.parts('|') else return false
+  stop.name.bytes == name.trim()
+    and entry_of(entries_in("off", off_part), kind, kinds) is some(off)
+    and is_off_in(stop.rider, off)
+    and entry_of(entries_in("waiting", waiting_part), kind, kinds) is some(waiting)
+    and is_waiting_in(stop.queues, waiting)
+}
+
+// There has to be one entry for all kinds, or one for each.
+spec fn entry_of(entries: [[u8]], kind: Int, kinds: Int) -> [u8]? {
+  if entries.size == 1 {
+    entries[0]
+  } else if entries.size == kinds {
+    entries.get(kind)
+  } else {
+    none
+  }
+}
+
+fn parse_entries(keyword: Str, part: Str) -> List<Str> {
+  claim if succeeds { result == entries_in(keyword, part) }
+
+  text = part.trim()
+  if text.words().first() != keyword { fail Problem.not_a_stop }
+
+  entries = text.trim_prefix(keyword).trim().split(';').list()
+  if entries.size > 1 and entries.any(entry => entry.is_blank()) {
+    fail Problem.empty_entry(keyword)
+  }
+
+  entries
+}
+
+spec fn entries_in(keyword: [u8], part: [u8]) -> [[u8]] {
+  rest = rest_after(keyword, part.trim()) else return []
+  rest.parts(';')
+}
+
+fn parse_off(entry: Str) -> RiderOdds {
+  claim if succeeds { is_off_in(result, entry) }
+
+  words = entry.words().list()
+  [chance] = words else fail Problem.not_a_stop
+  parse_rider_odds(chance)
+}
+
+spec fn is_off_in(rider: RiderOdds, entry: [u8]) -> Bool {
+  opaque
+
+  words = entry.word_list()
+  words.size == 1
+    and number_in(words[0]) is some(chance)
+    and chance.same_as(rider.chance_of_getting_off())
 }
 
 fn parse_rider_odds(text: Str) -> RiderOdds {
@@ -200,73 +392,97 @@ fn parse_rider_odds(text: Str) -> RiderOdds {
   RiderOdds { gets_off: chance.numerator, stays_on }
 }
 
+// The odds of a queue or of a kind of night: a whole number such as 3, or a chance such as 25%.
+type WrittenOdds { number: Fraction, is_chance: Bool }
+
+fn parse_odds(text: Str) -> WrittenOdds? {
+  claim if result is some(odds) { are_odds_spelled(odds, text) }
+
+  WrittenOdds {
+    number: try Fraction.parse(text),
+    is_chance: not text.bytes.all(byte => byte.is_digit()),
+  }
+}
+
+spec fn are_odds_spelled(odds: WrittenOdds, text: [u8]) -> Bool {
+  odds.is_chance == (whole_in(text) is none)
+    and number_in(text) is some(number)
+    and odds.number.value().same_as(number)
+}
+
+// Chances that don't make a certainty are a slip, which scaling them would hide.
+fn wrong_total(written: [WrittenOdds]) -> Fraction? {
+  claim (result is none) == adds_up(written)
+  claim if result is some(total) { total.value().same_as(written_total(written)) }
+
+  total = total_odds(written)
+  if written.any(odds => odds.is_chance) and total.compare(Fraction.whole(1)) != 0 {
+    total
+  } else {
+    none
+  }
+}
+
+fn total_odds(written: [WrittenOdds]) -> Fraction {
+  claim result.value().same_as(written_total(written))
+
+  numbers = written.map(odds => odds.number)
+  prove numbers.map(number => number.value()) == written.map(odds => odds.number.value())
+  fraction.sum(numbers)
+}
+
+spec fn written_total(written: [WrittenOdds]) -> Ratio {
+  ratio.total(written.map(odds => odds.number.value()))
+}
+
+// The odds come to exactly 1 if any of them is written as a chance.
+spec fn adds_up(written: [WrittenOdds]) -> Bool {
+  total = written_total(written)
+  total.above == total.below or not written.any(odds => odds.is_chance)
+}
+
 // A queue as it's written, such as 4:25%, 4:3, or just 4 for odds of 1.
-type WrittenQueue { people: Size, odds: Fraction, is_chance: Bool }
+type WrittenQueue { people: Size, odds: WrittenOdds }
 
 fn parse_queue(word: Str) -> WrittenQueue {
   claim if succeeds { is_spelled(result, word) }
 
   (people, after_colon) = word.cut(':')
-  odds = after_colon else "1"
   WrittenQueue {
     people: parse_count(people),
-    odds: Fraction.parse(odds) else fail Problem.not_odds(word),
-    is_chance: not odds.bytes.all(byte => byte.is_digit()),
+    odds: parse_odds(after_colon else "1") else fail Problem.not_odds(word),
   }
 }
 
 spec fn is_spelled(queue: WrittenQueue, word: [u8]) -> Bool {
   (people, after_colon) = word.cut(':')
-  whole_in(people) == queue.people
-    and queue.is_chance == (whole_in(after_colon else "1") is none)
-    and number_in(after_colon else "1") is some(odds)
-    and queue.odds.value().same_as(odds)
+  whole_in(people) == queue.people and are_odds_spelled(queue.odds, after_colon else "1")
 }
 
-fn parse_queues(words: [Str]) -> List<Queue> {
-  claim if succeeds { are_queues_in(result, words) }
+fn parse_waiting(entry: Str) -> List<Queue> {
+  claim if succeeds { is_waiting_in(result, entry) }
 
-  written = parse_each_queue(words)
-  check_total(written)
+  written = parse_each_queue(entry.words().list())
+  check_total(written.map(queue => queue.odds))
   with_whole_odds(possible(written))
 }
 
-spec fn are_queues_in(queues: [Queue], words: [[u8]]) -> Bool {
+spec fn is_waiting_in(queues: [Queue], entry: [u8]) -> Bool {
+  opaque
+
   any written: List<WrittenQueue> {
-    are_spelled(written, words)
-      and adds_up(written)
-      and is_in_proportion(queues, written.filter(queue => queue.odds.value().above != 0))
+    are_spelled(written, entry.word_list())
+      and adds_up(written.map(queue => queue.odds))
+      and written_total(written.map(queue => queue.odds)).above != 0
+      and is_in_proportion(queues, written.filter(queue => queue.odds.number.value().above != 0))
   }
 }
 
-fn check_total(written: [WrittenQueue]) {
-  claim succeeds == adds_up(written)
+fn check_total(written: [WrittenOdds]) {
+  claim succeeds == (written_total(written).above != 0 and adds_up(written))
 
-  total = total_odds(written)
-  if total.is_zero() { fail Problem.no_queues }
-
-  // Chances that don't make a certainty are a slip, which scaling them would hide.
-  if written.any(queue => queue.is_chance) and total.compare(Fraction.whole(1)) != 0 {
-    fail Problem.wrong_total(total)
-  }
-}
-
-fn total_odds(written: [WrittenQueue]) -> Fraction {
-  claim result.value().same_as(written_total(written))
-
-  all_odds = written.map(queue => queue.odds)
-  prove all_odds.map(odds => odds.value()) == written.map(queue => queue.odds.value())
-  fraction.sum(all_odds)
-}
-
-spec fn written_total(written: [WrittenQueue]) -> Ratio {
-  ratio.total(written.map(queue => queue.odds.value()))
-}
-
-// The odds come to more than 0, and to exactly 1 if any of them is written as a chance.
-spec fn adds_up(written: [WrittenQueue]) -> Bool {
-  total = written_total(written)
-  if written.any(queue => queue.is_chance) { total.above == total.below } else { total.above > 0 }
+  if total_odds(written).is_zero() { fail Problem.no_queues }
+  if wrong_total(written) is some(total) { fail Problem.wrong_total(total) }
 }
 
 fn parse_each_queue(words: [Str]) -> List<WrittenQueue> {
@@ -280,27 +496,23 @@ spec fn are_spelled(written: [WrittenQueue], words: [[u8]]) -> Bool {
 }
 
 fn possible(written: [WrittenQueue]) -> List<WrittenQueue> {
-  claim result == written.filter(queue => queue.odds.value().above != 0)
+  claim result == written.filter(queue => queue.odds.number.value().above != 0)
 
-  written.filter(queue => not queue.odds.is_zero())
+  written.filter(queue => not queue.odds.number.is_zero())
 }
 
 // They're the same queues, and any two of them have the odds against each other that were written.
 spec fn is_in_proportion(queues: [Queue], written: [WrittenQueue]) -> Bool {
-  queues.size == written.size and every at, queue in queues {
-    queue.people == written[at].people
-      and (queue.odds.value() == 0) == (written[at].odds.value().above == 0)
-      and every other_at, other in queues {
-        written[at].odds.value()
-          .times(other.odds.value())
-          .same_as(written[other_at].odds.value().times(queue.odds.value()))
-      }
-  }
+  queues.map(queue => queue.people) == written.map(queue => queue.people)
+    and fraction.is_in_proportion(
+      queues.map(queue => queue.odds),
+      written.map(queue => queue.odds.number),
+    )
 }
 
 fn with_whole_odds(written: [WrittenQueue]) -> List<Queue> {
   claim is_in_proportion(result, written)
 
-  odds = fraction.in_whole_numbers(written.map(queue => queue.odds))
+  odds = fraction.in_whole_numbers(written.map(queue => queue.odds.number))
   List.filled_by(written.size, at => Queue { people: written[at].people, odds: odds[at] })
 }

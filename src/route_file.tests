@@ -1,3 +1,4 @@
+import ./fraction { nat }
 import ./helpers { plain_route }
 
 const sample = """
@@ -128,8 +129,96 @@ test "a route needs one capacity, a smaller relief bus and a stop" {
     == "line 1: the relief bus has to be smaller than the night bus"
 }
 
+const with_kinds = """
+  night Quiet | odds 3/4
+  capacity 8
+  stop Club; east door | off 0 | waiting 1 2;9:25% 14:75%
+  night  Match day; #1  |  odds  25%
+  stop Mill | off 10% ; 1/2 | waiting 3
+  """
+
+fn kinds_of(lines: Str) -> List<(Text, Text)> {
+  kinds = parse("capacity 4\nstop A | off 0 | waiting 1\n{lines}").kinds
+  kinds.map(kind => (kind.name, kind.odds.decimal()))
+}
+
+test "each kind gets its own entry, or the one for all kinds, wherever its line is" {
+  kinds = parse(with_kinds).kinds
+  expect kinds.map(kind => (kind.name, kind.odds)) == [("Quiet", nat(3)), ("Match day; #1", nat(1))]
+  expect kinds[0].route == plain_route("""
+    capacity 8
+    stop Club; east door | off 0 | waiting 1 2
+    stop Mill | off 10% | waiting 3
+    """)
+  expect kinds[1].route == plain_route("""
+    capacity 8
+    stop Club; east door | off 0 | waiting 9:25% 14:75%
+    stop Mill | off 1/2 | waiting 3
+    """)
+}
+
+test "a kind's odds are 1 if they're left out, and its name is taken exactly" {
+  expect kinds_of("night Friday | odds 6\nnight friday") == [("Friday", "6"), ("friday", "1")]
+}
+
+test "a mistake in a kind or in an entry is refused, with that line's number" {
+  mistakes: List<(Str, Problem)> = [
+    ("night", :not_a_kind),
+    ("night | odds 2", :not_a_kind),
+    ("night C |", :not_a_kind),
+    ("night C | 2", :not_a_kind),
+    ("night C | odds", :not_a_kind),
+    ("night C | chance 2", :not_a_kind),
+    ("night C | odds 1 2", :not_a_kind),
+    ("night C | odds 1 | odds 1", :not_a_kind),
+    ("night C | odds 1|", :not_odds("1|")),
+    ("night C | odds -1", :not_odds("-1")),
+    ("night C | odds 0", :zero_odds),
+    ("night C | odds 0.0%", :zero_odds),
+    ("night  A  | odds 2", :kind_given_twice("A")),
+    ("stop S | off 0; | waiting 1", :empty_entry("off")),
+    ("stop S | off 0 | waiting ; 1", :empty_entry("waiting")),
+    ("stop S | off 0 | waiting 1 ;; 2", :empty_entry("waiting")),
+    ("stop S | off 0;0;0 | waiting 1;2", :wrong_entries("off", 3, 2)),
+    ("stop S | off 0 | waiting 1;2;3", :wrong_entries("waiting", 3, 2)),
+    ("stop S | off 0 ; 0 1 | waiting 1", :not_a_stop),
+    ("stop S | off 0 ; 2 | waiting 1", :not_a_chance("2")),
+    ("stop S | off 0 | waiting 1 ; 2:0", :no_queues),
+    (
+      "stop S | off 0 | waiting 1:50% ; 2:50%",
+      :wrong_total(Fraction { numerator: nat(1), denominator: nat(2) }),
+    ),
+  ]
+
+  for (line, problem) in mistakes {
+    expect complaint("capacity 4\nnight A\n{line}\nnight B\nstop T | off 0 | waiting 1")
+      == Mistake { problem, line_number: 3 }.message()
+  }
+}
+
+test "there's one entry for all kinds, or one for each" {
+  (kinds, entries) = (each(0..4), each(1..5))
+  nights = List.filled_by(kinds, at => "night K{at}\n").join("")
+  waiting = List.filled_by(entries, people => "{people}").join(";")
+  found = complaint("capacity 4\nstop A | off 0 | waiting {waiting}\n{nights}")
+  if entries == 1 or entries == kinds {
+    expect found == "accepted"
+  } else {
+    expect found.starts_with(
+      "line 2: \"waiting\" has {entries} entries, but the route has {kinds} "
+    )
+  }
+}
+
+test "the kinds' chances have to add up to exactly 1" {
+  route = "capacity 4\nstop A | off 0 | waiting 1\nnight Quiet | odds 50%\nnight Busy"
+  expect complaint("{route} | odds 40%")
+    == "the chances of the kinds of night add up to 9/10, and not to 1"
+  expect complaint(route) == "the chances of the kinds of night add up to 3/2, and not to 1"
+}
+
 test "a damaged file is read or refused, and never panics" (position: u16, new_byte: u8?) {
-  var damaged = copy sample.bytes
+  var damaged = copy each(sample, with_kinds).bytes
   index = Int(position) % damaged.size
   if new_byte is some(byte) { damaged[index] = byte } else { damaged.truncate(index) }
   expect not complaint(damaged.utf8_lossy()).is_empty()
