@@ -17,6 +17,17 @@ pub fn Calendar.of_one_kind(take route: Route) -> Calendar {
   Calendar { kinds: [Kind { name: "", odds: fraction.nat(1), route }] }
 }
 
+pub fn Calendar.names_kinds(self) -> Bool { not @kinds[0].name.is_empty() }
+
+// The chance that a night is of this kind.
+pub fn Calendar.share(self, kind: Size) -> Fraction {
+  claim result.value() == Ratio { above: @kinds[kind].odds.value(), below: odds_total(@kinds) }
+
+  var total = Nat.zero()
+  for other in @kinds { total = total.add(other.odds) }
+  Fraction { numerator: @kinds[kind].odds, denominator: total }
+}
+
 // The buses and the stops' names are the same on every kind of night.
 pub fn Calendar.layout(self) -> read Route { @kinds[0].route }
 

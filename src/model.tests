@@ -1,5 +1,5 @@
-// A slow and obvious model, written from SPEC.md. It plays out every possible night on a small
-// route, one person at a time, and calls none of the program's code.
+// A slow and obvious model, written from SPEC.md and NOTES.md. It plays out every possible night on
+// a small route, one person at a time, and calls none of the program's code.
 import big { Nat }
 
 type Places = Int where 0 <= it <= 12
@@ -43,15 +43,19 @@ fn SmallStop.odds(self) -> List<(Int, Int)> {
   queues
 }
 
-fn SmallStop.line(self, name: Str) -> Text {
+fn SmallStop.off_entry(self) -> Text {
   (off, out_of) = @chance_off()
+  @notation.write(off, out_of)
+}
+
+fn SmallStop.waiting_entry(self) -> Text {
   all_odds = @odds().sum(((_, odds)) => odds)
   waiting = @odds().map(((people, odds)) => {
     if not @has_whole_odds { return "{people}:{@notation.write(odds, all_odds)}" }
     if odds == 1 { "{people}" } else { "{people}:{odds}" }
   })
 
-  "stop {name} | off {@notation.write(off, out_of)} | waiting {waiting.join(" ")}\n"
+  waiting.join(" ")
 }
 
 // With no `relief`, the file leaves that line out.
@@ -60,11 +64,43 @@ pub data SmallRoute { capacity: Places, relief: Places?, stops: List<SmallStop> 
 
 pub fn SmallRoute.relief_capacity(self) -> Int { @relief else (@capacity / 2) }
 
-pub fn SmallRoute.file(self) -> Text {
-  var text = "capacity {@capacity}\n"
-  if @relief is some(relief) { text.add("relief {relief}\n") }
-  for at, stop in @stops { text.add(stop.line("S{at + 1}")) }
+pub fn SmallRoute.file(self) -> Text { SmallCalendar { route: self, kinds: [] }.file() }
+
+// On this kind of night, the route's last few stops are like these instead.
+pub data SmallKind { odds: Odds, last_stops: List<SmallStop> }
+  where odds > 0 and last_stops.size <= 8
+
+// With no `kinds`, the file has no night lines.
+pub data SmallCalendar { route: SmallRoute, kinds: List<SmallKind> } where kinds.size <= 3
+
+// Each kind's share of all nights, and the route on such a night.
+pub fn SmallCalendar.each_kind(self) -> List<(Ratio, SmallRoute)> {
+  if @kinds.is_empty() { return [(Ratio { above: whole(1) }, @route)] }
+
+  all_odds = whole(@kinds.sum(kind => Int(kind.odds)))
+  count = @route.stops.size
+  @kinds.map(kind => {
+    stops = List.filled_by(count, at => kind.last_stops.get(count - 1 - at) else @route.stops[at])
+    (ratio(whole(kind.odds), all_odds), SmallRoute { ..@route, stops })
+  })
+}
+
+pub fn SmallCalendar.file(self) -> Text {
+  var text = "capacity {@route.capacity}\n"
+  if @route.relief is some(relief) { text.add("relief {relief}\n") }
+  for at in 0..@route.stops.size {
+    stops = @each_kind().map(((_, route)) => route.stops[at])
+    off = entries(stops.map(stop => stop.off_entry()))
+    waiting = entries(stops.map(stop => stop.waiting_entry()))
+    text.add("stop S{at + 1} | off {off} | waiting {waiting}\n")
+  }
+
+  for at, kind in @kinds { text.add("night K{at + 1} | odds {kind.odds}\n") }
   text
+}
+
+fn entries(by_kind: [Text]) -> Text {
+  if by_kind.all(entry => entry == by_kind[0]) { by_kind[0] } else { by_kind.join(" ; ") }
 }
 
 // Generated routes lean toward small ones. This has the most stops, places and queues, and both
@@ -79,6 +115,19 @@ pub fn busiest_route() -> SmallRoute {
   })
 
   SmallRoute { capacity: 12, relief: 7, stops }
+}
+
+// One kind never leaves anyone, one only does late in the route, and one does from the start.
+pub fn varied_calendar() -> SmallCalendar {
+  route = busiest_route()
+  calm = SmallStop { ..route.stops[2], queues: [(0, 200), (1, 0)] }
+  kinds: List<SmallKind> = [
+    SmallKind { odds: 11, last_stops: List.filled(8, calm) },
+    SmallKind { odds: 4, last_stops: route.stops[..3] + List.filled(5, calm) },
+    SmallKind { odds: 2, last_stops: [] },
+  ]
+
+  SmallCalendar { route, kinds }
 }
 
 fn whole(number: Int) -> Nat { Nat.from_u64(u64(number)) }
@@ -96,6 +145,10 @@ fn divided(number: Nat, factor: Nat) -> Nat {
 
 pub fn Ratio.plus(self, other: Ratio) -> Ratio {
   ratio(@above.mul(other.below).add(other.above.mul(@below)), @below.mul(other.below))
+}
+
+fn Ratio.times(self, other: Ratio) -> Ratio {
+  ratio(@above.mul(other.above), @below.mul(other.below))
 }
 
 pub fn Ratio.minus(self, other: Ratio) -> Ratio {
@@ -224,8 +277,34 @@ pub fn SmallRoute.play(self, relief_start: Size?) -> List<Figures> {
   figures
 }
 
-pub fn SmallRoute.stranded(self, relief_start: Size?) -> Ratio {
+pub fn SmallRoute.stranded(self, relief_start: Size?) -> Ratio { total_left(@play(relief_start)) }
+
+pub fn total_left(stops: [Figures]) -> Ratio {
   var total = Ratio {}
-  for figures in @play(relief_start) { total = total.plus(figures.left) }
+  for figures in stops { total = total.plus(figures.left) }
   total
+}
+
+// A night is of one kind throughout, so each kind is played out by itself.
+pub fn SmallCalendar.play(self, relief_start: Size?) -> List<Figures> {
+  kinds = @each_kind().map(((share, route)) => (share, route.play(relief_start)))
+  List.filled_by(@route.stops.size, at => Figures {
+    risk: weighted(kinds, stops => stops[at].risk),
+    waiting: weighted(kinds, stops => stops[at].waiting),
+    boarded: weighted(kinds, stops => stops[at].boarded),
+    left: weighted(kinds, stops => stops[at].left),
+    main_load: weighted(kinds, stops => stops[at].main_load),
+    relief_load: weighted(kinds, stops => stops[at].relief_load),
+    risk_so_far: weighted(kinds, stops => stops[at].risk_so_far),
+  })
+}
+
+fn weighted(kinds: [(Ratio, List<Figures>)], figure: fn([Figures]) -> Ratio) -> Ratio {
+  var total = Ratio {}
+  for (share, stops) in kinds { total = total.plus(share.times(figure(stops))) }
+  total
+}
+
+pub fn SmallCalendar.stranded(self, relief_start: Size?) -> Ratio {
+  total_left(@play(relief_start))
 }

@@ -22,8 +22,9 @@ import ./route { Queue, Route, Stop }
 pub data Plan {
   // the average for the whole route on all nights, if it joins at each stop
   stranded: List<Fraction>,
-  start: Size,           // the index of the best of those stops
-  forecasts: Forecasts,  // if it joins there
+  start: Size,             // the index of the best of those stops
+  forecasts: Forecasts,    // if it joins there
+  own_starts: List<Size>,  // the best start for each kind of night by itself
 }
 
 pub fn Plan.fewest(self) -> read Fraction { @stranded[@start] }
@@ -48,6 +49,9 @@ pub fn plan(calendar: Calendar) -> Plan {
   // Sending it never strands more people than not sending it.
   claim not calendar.stranded(none).is_below(calendar.stranded(result.start))
 
+  claim result.own_starts.size == calendar.kinds.size
+  claim every at, kind in calendar.kinds { is_best_start(result.own_starts[at], kind.route) }
+
   by_kind = calendar.kinds.map(kind => stranded_by_start(kind.route))
   stranded = parallel.filled_by(calendar.layout().stops.size, start => {
     calendar.mix(by_kind.map(averages => averages[start]))
@@ -59,13 +63,22 @@ pub fn plan(calendar: Calendar) -> Plan {
     panic("the forward and backward passes disagree about the best start")
   }
 
-  Plan { stranded, start, forecasts }
+  Plan { stranded, start, forecasts, own_starts: by_kind.map(averages => best_start(averages)) }
 }
 
 // Each start's average is the one from playing out every night with the relief bus joining there.
 pub spec fn are_true_averages(stranded: [Fraction], route: Route) -> Bool {
   every start, average in stranded {
     average.value().same_as(stranded_question(route, start).answer())
+  }
+}
+
+// It's the start that would be chosen if every night were like this.
+pub spec fn is_best_start(start: Size, route: Route) -> Bool {
+  here = stranded_question(route, start).answer()
+  start < route.stops.size and every other in 0..route.stops.size {
+    there = stranded_question(route, other).answer()
+    if other > start { here.is_below(there) } else { not there.is_below(here) }
   }
 }
 

@@ -1,6 +1,6 @@
 // Writes the forecast for a supervisor to read.
 import unicode
-import ./all_nights { Forecast }
+import ./all_nights { Forecast, Forecasts }
 import ./calendar { Calendar }
 import ./forecast { Totals }
 import ./fraction { Fraction, is_written_exactly, is_written_rounded, nat }
@@ -38,6 +38,7 @@ pub fn write(calendar: Calendar, precision: Precision) -> Text {
     truly_stranded,
   )
   prove stranded_alone.is_zero() == (truly_stranded.above == 0)
+  var placed: Plan? = none
   if stranded_alone.is_zero() {
     paragraphs.push("Nobody is ever left behind, so no relief bus is needed.\n")
   } else if route.capacity.relief == 0 {
@@ -47,6 +48,12 @@ pub fn write(calendar: Calendar, precision: Precision) -> Text {
     paragraphs.push(worst_stop(route, alone.overall, precision))
     plan = relief.plan(calendar)
     paragraphs.append(relief_paragraphs(route, plan, stranded_alone, precision))
+    placed = plan
+  }
+
+  if calendar.names_kinds() {
+    paragraphs.push("Each kind of night\n")
+    paragraphs.push(kinds_table(calendar, alone, placed, precision))
   }
 
   paragraphs.join("\n")
@@ -122,6 +129,31 @@ fn stops_table(
   aligned(rows)
 }
 
+// `placed` is none if no relief bus was placed.
+fn kinds_table(calendar: Calendar, alone: Forecasts, placed: Plan?, precision: Precision) -> Text {
+  var rows: List<List<Text>> = [["#", "Night", "Share", "Risk", "Stranded"]]
+  if placed is not none {
+    rows[0].append(["Risk with relief", "Stranded with relief", "Own start"])
+  }
+
+  for at, kind in calendar.kinds {
+    var row: List<Text> = ["{at + 1}", kind.name, precision.chance(calendar.share(at))]
+    row.append(kind_cells(alone.kinds[at], precision))
+    if placed is some(plan) {
+      row.append(kind_cells(plan.forecasts.kinds[at], precision))
+      row.push(if alone.kinds[at].risk.is_zero() { "none" } else { "{plan.own_starts[at] + 1}" })
+    }
+
+    rows.push(row)
+  }
+
+  aligned(rows)
+}
+
+fn kind_cells(shown: Forecast, precision: Precision) -> List<Text> {
+  [precision.chance(shown.risk), precision.people(forecast.stranded(shown.tallies))]
+}
+
 fn worst_stop(route: Route, shown: Forecast, precision: Precision) -> Text {
   worst = riskiest(shown.tallies)
   risk = shown.tallies[worst].risk()
@@ -158,7 +190,7 @@ fn stop_label(route: Route, at: Size) -> Text {
   "stop {at + 1}, {name.trim_end()}"
 }
 
-// The second column has the stops' names, and the others have numbers.
+// The second column has names, and the others have numbers.
 fn aligned(rows: [List<Text>]) -> Text {
   alignments = List.filled_by(rows[0].size, at => if at == 1 { unicode.Align.left } else { :right })
   unicode.format_table(rows, alignments)

@@ -1,4 +1,4 @@
-import ./model { Figures, SmallRoute }
+import ./model { Figures, SmallCalendar, SmallRoute }
 import ./route_file
 
 fn number(text: Str) -> Fraction {
@@ -88,13 +88,45 @@ fn modeled_starts(stranded: [model.Ratio], best: Size, alone: model.Ratio) -> Li
   rows
 }
 
+fn last_of_fewest(stranded: [model.Ratio]) -> Size {
+  stranded.find_last_where(people => not stranded.any(other => other.is_below(people)))
+    else panic("some start is the best")
+}
+
+// The table of kinds, or no table if the route names none.
+fn modeled_kinds(small: SmallCalendar, relief_start: Size?) -> List<List<Text>> {
+  if small.kinds.is_empty() { return [] }
+
+  var rows = List<Text>()
+  for at, (share, route) in small.each_kind() {
+    var row = "{at + 1} K{at + 1} {share.exact()} {modeled_kind(route.play(none))}"
+    if relief_start is not none {
+      row.add(" {modeled_kind(route.play(relief_start))} {modeled_own_start(route)}")
+    }
+
+    rows.push(row)
+  }
+
+  [rows]
+}
+
+fn modeled_kind(stops: [Figures]) -> Text {
+  "{model.whole_risk(stops).exact()} {model.total_left(stops).exact()}"
+}
+
+fn modeled_own_start(route: SmallRoute) -> Text {
+  if route.stranded(none).above.is_zero() { return "none" }
+  "{last_of_fewest(List.filled_by(route.stops.size, start => route.stranded(start))) + 1}"
+}
+
 // The claims stop at the figures, so this checks that each is printed in its own place.
-fn expect_modeled_report(small: SmallRoute) {
+fn expect_modeled_report(small: SmallCalendar) {
   report = write(route_file.parse(small.file()), :exact)
+  before_kinds = report.cut_text("\nEach kind of night\n").0
   (alone, stranded_alone) = (small.play(none), small.stranded(none))
   if stranded_alone.above.is_zero() {
-    expect printed_tables(report) == [modeled_stops(alone, 5)]
-    expect report.ends_with("so no relief bus is needed.\n")
+    expect printed_tables(report) == [modeled_stops(alone, 5)] + modeled_kinds(small, none)
+    expect before_kinds.ends_with("so no relief bus is needed.\n")
     return
   }
 
@@ -103,21 +135,21 @@ fn expect_modeled_report(small: SmallRoute) {
   expect report.contains(
     "highest at stop {worst + 1}, S{worst + 1}: {alone[worst].risk.exact()}.\n"
   )
-  if small.relief_capacity() == 0 {
-    expect printed_tables(report) == [modeled_stops(alone, 5)]
+  if small.route.relief_capacity() == 0 {
+    expect printed_tables(report) == [modeled_stops(alone, 5)] + modeled_kinds(small, none)
     return
   }
 
-  stranded = List.filled_by(small.stops.size, start => small.stranded(start))
-  best = stranded.find_last_where(people => not stranded.any(other => other.is_below(people)))
-    else panic("some start is the best")
+  stranded = List.filled_by(small.route.stops.size, start => small.stranded(start))
+  best = last_of_fewest(stranded)
   expect stranded[best].is_below(stranded_alone)  // The report says that it "cuts" the average.
-  expect printed_tables(report) == [
-    modeled_stops(alone, 5),
-    modeled_starts(stranded, best, stranded_alone),
-    modeled_stops(small.play(best), 6),
-  ]
-  expect report.ends_with("""
+  expect printed_tables(report)
+    == [
+      modeled_stops(alone, 5),
+      modeled_starts(stranded, best, stranded_alone),
+      modeled_stops(small.play(best), 6),
+    ] + modeled_kinds(small, best)
+  expect before_kinds.ends_with("""
     The relief bus should join at stop {best + 1}, S{best + 1}.
     That cuts the average number stranded from {stranded_alone.exact()} to {stranded[best].exact()}.
 
@@ -125,9 +157,17 @@ fn expect_modeled_report(small: SmallRoute) {
 }
 
 test "the report has the model's figures, row by row" (small: SmallRoute) {
-  expect_modeled_report(small)
+  expect_modeled_report(SmallCalendar { route: small, kinds: [] })
 }
 
 test "so does the report on the model's busiest route" {
-  expect_modeled_report(model.busiest_route())
+  expect_modeled_report(SmallCalendar { route: model.busiest_route(), kinds: [] })
+}
+
+test "so does the report on a route with kinds of night" (small: SmallCalendar) {
+  expect_modeled_report(small)
+}
+
+test "so does the report on kinds that would each choose a different start" {
+  expect_modeled_report(model.varied_calendar())
 }
