@@ -19,6 +19,15 @@ pub fn Calendar.of_one_kind(take route: Route) -> Calendar {
 
 pub fn Calendar.names_kinds(self) -> Bool { not @kinds[0].name.is_empty() }
 
+// Returns none unless the route has a night line with exactly this name.
+pub fn Calendar.kind_named(self, name: Str) -> read Kind? {
+  claim (result is none) == (name.is_empty() or not @kinds.any(kind => kind.name == name))
+  claim if result is some(kind) { kind.name == name and @kinds.has(kind) }
+
+  if name.is_empty() { return none }
+  @kinds.first_where(kind => kind.name == name)
+}
+
 // The chance that a night is of this kind.
 pub fn Calendar.share(self, kind: Size) -> Fraction {
   claim result.value() == Ratio { above: @kinds[kind].odds.value(), below: odds_total(@kinds) }

@@ -1,4 +1,4 @@
-// night-stop [--exact] ROUTE
+// night-stop [--exact] [--night NAME] ROUTE
 import cli
 import io
 import system
@@ -19,14 +19,16 @@ import ./route_file
 // number of people who may be there, with its chance or its relative odds.
 data Options {
   route: cli.FileOrDash,
-  exact: Bool,  // print fractions in lowest terms, and round nothing
+  exact: Bool,   // print fractions in lowest terms, and round nothing
+  night: Text?,  // report on just this kind of night
 }
 
-Options is cli.Cli { route as "ROUTE" }
+Options is cli.Cli { route as "ROUTE", night as "--night NAME" }
 
 table Failure      | exit_code: u8 {
   mistake_in_route | 1
   unreadable       | 2
+  unknown_kind     | 2
   output_lost      | 3
 }
 
@@ -42,7 +44,15 @@ fn main() -> u8 {
 
   text = contents.utf8() else return Failure.unreadable.report("the route isn't UTF-8 text")
   calendar = route_file.parse(text) catch e { return Failure.mistake_in_route.report(e.message()) }
-  output = report.write(calendar, if options.exact { :exact } else { :rounded })
+  precision: report.Precision = if options.exact { :exact } else { :rounded }
+  output = if options.night is some(name) {
+    kind = calendar.kind_named(name)
+      else return Failure.unknown_kind.report("the route has no kind of night called \"{name}\"")
+    report.write_kind(kind, precision)
+  } else {
+    report.write(calendar, precision)
+  }
+
   io.with_stdout(print => print(output)) catch e {
     return Failure.output_lost.report("the output is incomplete: {e}")
   }

@@ -270,3 +270,87 @@ test "kinds whose chances don't add up to 1 get their total and no report" with 
     }
   })
 }
+
+test "--night reports on one kind, as if every night were like it" with scenarios {
+  expected = """
+    Night: Friday
+
+    The night bus alone, with room for 12
+
+    #  Stop           Risk  Waiting  Boarded   Left  On the bus
+    1  Depot            0%    1.000    1.000      0       1.000
+    2  Stadium          0%    2.000    2.000      0       2.900
+    3  Old Town         0%    6.000    6.000      0       8.610
+    4  Infirmary    22.48%    3.500    2.863  0.637       9.320
+       Whole route  22.48%   12.500   11.863  0.637
+
+    Risk is the chance that someone is left. The rest are people on an average night.
+
+    The risk is highest at stop 4, Infirmary: 22.48%.
+
+    Each start for a relief bus with room for 4
+
+    #  Joins at       Stranded  Above the best
+    1  Depot             0.047               0
+    2  Stadium           0.047               0
+    3  Old Town          0.047               0
+    4  Infirmary         0.047               0  <- here
+       No relief bus     0.637           0.590
+
+    Both buses, with the relief bus from stop 4, Infirmary
+
+    #  Stop          Risk  Waiting  Boarded   Left  On the bus  On relief
+    1  Depot           0%    1.000    1.000      0       1.000          0
+    2  Stadium         0%    2.000    2.000      0       2.900          0
+    3  Old Town        0%    6.000    6.000      0       8.610          0
+    4  Infirmary    3.21%    3.500    3.453  0.047       9.320      0.590
+       Whole route  3.21%   12.500   12.453  0.047
+
+    The relief bus should join at stop 4, Infirmary.
+    That cuts the average number stranded from 0.637 to 0.047.
+
+    """
+  with_tool(() => {
+    expect run_command("--night Friday -", input: match_day) == CommandResult { stdout: expected }
+  })
+}
+
+test "--night prints the report of a route with only that kind's entries" with scenarios {
+  route = """
+    capacity 12
+    relief 4
+    stop Depot     | off 0   | waiting 0 2
+    stop Stadium   | off 10% | waiting 9:25% 14:75%
+    stop Old Town  | off 50% | waiting 4 9
+    stop Infirmary | off 1/4 | waiting 5
+    """
+  with_tool(() => {
+    plain = run_command("--exact -", input: route).stdout
+    expect run_command("--exact --night 'Match day' -", input: match_day)
+      == CommandResult { stdout: "Night: Match day\n\n{plain}" }
+  })
+}
+
+test "--night checks the whole route first" with scenarios {
+  with_tool(() => {
+    route = match_day.replace("5 7 ; 4 9", "5 7")
+    expect run_command("--night {each("Quiet", "Monday")} -", input: route) == CommandResult {
+      exit_code: 1,
+      stderr: "night-stop: line 9: \"waiting\" has 2 entries, but the route has 3 night lines. "
+        + "Give one entry, or one for each kind of night\n",
+    }
+  })
+}
+
+test "--night takes only the exact name of one of the route's kinds" with scenarios {
+  with_tool(() => {
+    for name in ["Monday", "friday", "Match", "Friday ", ""] {
+      for route in [match_day, two_stops] {
+        expect run_command("--night '{name}' -", input: route) == CommandResult {
+          exit_code: 2,
+          stderr: "night-stop: the route has no kind of night called \"{name}\"\n",
+        }
+      }
+    }
+  })
+}

@@ -1,7 +1,7 @@
 // Writes the forecast for a supervisor to read.
 import unicode
 import ./all_nights { Forecast, Forecasts }
-import ./calendar { Calendar }
+import ./calendar { Calendar, Kind }
 import ./forecast { Totals }
 import ./fraction { Fraction, is_written_exactly, is_written_rounded, nat }
 import ./ratio { Ratio }
@@ -57,6 +57,11 @@ pub fn write(calendar: Calendar, precision: Precision) -> Text {
   }
 
   paragraphs.join("\n")
+}
+
+// The report if every night were of this kind.
+pub fn write_kind(kind: Kind, precision: Precision) -> Text {
+  "Night: {printable(kind.name)}\n\n{write(Calendar.of_one_kind(kind.route), precision)}"
 }
 
 fn relief_paragraphs(
@@ -184,11 +189,10 @@ spec fn is_first_of_highest(risks: [Ratio], at: Int) -> Bool {
 }
 
 // It has the stop's number, since a route may call at the same place twice.
-fn stop_label(route: Route, at: Size) -> Text {
-  // A table of one cell makes the name safe to print in just the way that the others do.
-  name = unicode.format_table([[route.stops[at].name]], [])
-  "stop {at + 1}, {name.trim_end()}"
-}
+fn stop_label(route: Route, at: Size) -> Text { "stop {at + 1}, {printable(route.stops[at].name)}" }
+
+// A table of one cell makes a name safe to print in just the way that the others do.
+fn printable(name: Text) -> Text { unicode.format_table([[name]], []).trim_end() }
 
 // The second column has names, and the others have numbers.
 fn aligned(rows: [List<Text>]) -> Text {

@@ -46,6 +46,12 @@ test "whatever a name holds, it's printed safely, and the same way everywhere" {
   }
 }
 
+test "a kind's name is made safe to print in the same way, in the table and in a heading" {
+  calendar = route_file.parse("capacity 2\nnight A\u{1B}[2J\u{200F}\nstop S | off 0 | waiting 4")
+  expect write(calendar, :rounded).contains("\n1  A\u{FFFD}[2J  ")
+  expect write_kind(calendar.kinds[0], :rounded).starts_with("Night: A\u{FFFD}[2J\n\n")
+}
+
 test "no relief bus is placed if nobody is ever left" {
   expect rounded_report("capacity 4\nstop A | off 0 | waiting 4")
     .ends_with("\nNobody is ever left behind, so no relief bus is needed.\n")
