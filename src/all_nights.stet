@@ -13,6 +13,8 @@ pub data Forecast {
   risk: Fraction,        // the chance that someone is left at any of them
 }
 
+pub fn Forecast.leaves_nobody(self) -> Bool { @risk.is_zero() }
+
 pub data Forecasts { kinds: List<Forecast>, overall: Forecast }
 
 // Each kind's figures are its true ones, and those for all nights are the kinds' own, weighted by
@@ -36,11 +38,30 @@ pub spec fn Forecast.is_true_overall(self, calendar: Calendar, relief_start: Siz
   }
 }
 
-// `relief_start` is the index of the stop where the relief bus joins, or none if it doesn't.
-pub fn follow(calendar: Calendar, relief_start: Size?) -> Forecasts {
-  claim result.are_true(calendar, relief_start)
+pub fn without_relief(calendar: Calendar) -> Forecasts {
+  claim result.are_true(calendar, none)
 
-  kinds = calendar.kinds.map(kind => follow_kind(kind.route, relief_start))
+  Forecasts.of(calendar, calendar.kinds.map(kind => follow_kind(kind.route, none)))
+}
+
+// `start` is the index of the stop where the relief bus joins. It changes nothing on a kind of
+// night that never leaves anyone.
+pub fn with_relief(calendar: Calendar, alone: Forecasts, start: Size) -> Forecasts {
+  proved require alone.are_true(calendar, none)
+  claim result.are_true(calendar, start)
+
+  kinds = List.filled_by(calendar.kinds.size, at => {
+    if alone.kinds[at].leaves_nobody() {
+      alone.kinds[at]
+    } else {
+      follow_kind(calendar.kinds[at].route, start)
+    }
+  })
+
+  Forecasts.of(calendar, kinds)
+}
+
+fn Forecasts.of(calendar: Calendar, take kinds: List<Forecast>) -> Forecasts {
   tallies = parallel.filled_by(calendar.layout().stops.size, at => {
     calendar.mix_tallies(kinds.map(kind => kind.tallies[at]))
   })

@@ -9,7 +9,7 @@ part proofs/relief
 import big { Nat }
 import parallel
 import ./alighting
-import ./all_nights { Forecasts }
+import ./all_nights { Forecast, Forecasts }
 import ./boarding { Load, board }
 import ./calendar { Calendar }
 import ./forecast { Buses }
@@ -29,8 +29,11 @@ pub data Plan {
 
 pub fn Plan.fewest(self) -> read Fraction { @stranded[@start] }
 
-// The relief bus is timetabled, so it has one start for all kinds of night.
-pub fn plan(calendar: Calendar) -> Plan {
+// The relief bus is timetabled, so it has one start for all kinds of night. `alone` is the forecast
+// without it.
+pub fn plan(calendar: Calendar, alone: Forecasts) -> Plan {
+  proved require alone.are_true(calendar, none)
+
   spec stops = calendar.layout().stops.size
   claim result.stranded.size == stops
   claim is_last_of_fewest(result.stranded, result.start)
@@ -52,13 +55,16 @@ pub fn plan(calendar: Calendar) -> Plan {
   claim result.own_starts.size == calendar.kinds.size
   claim every at, kind in calendar.kinds { is_best_start(result.own_starts[at], kind.route) }
 
-  by_kind = calendar.kinds.map(kind => stranded_by_start(kind.route))
+  by_kind = List.filled_by(calendar.kinds.size, at => {
+    stranded_on_kind(calendar.kinds[at].route, alone.kinds[at])
+  })
+
   stranded = parallel.filled_by(calendar.layout().stops.size, start => {
     calendar.mix(by_kind.map(averages => averages[start]))
   })
 
   start = best_start(stranded)
-  forecasts = all_nights.follow(calendar, start)
+  forecasts = all_nights.with_relief(calendar, alone, start)
   if forecast.stranded(forecasts.overall.tallies).compare(stranded[start]) != 0 {
     panic("the forward and backward passes disagree about the best start")
   }
@@ -103,6 +109,16 @@ fn best_start(stranded: [Fraction]) -> Size {
   }
 
   best
+}
+
+// Trying the starts is most of the work, and a quiet kind of night has no need of it.
+fn stranded_on_kind(route: Route, alone: Forecast) -> List<Fraction> {
+  proved require alone.is_true(route, none)
+  claim result.size == route.stops.size
+  claim are_true_averages(result, route)
+
+  if alone.leaves_nobody() { return List.filled(route.stops.size, Fraction.whole(0)) }
+  stranded_by_start(route)
 }
 
 fn stranded_by_start(route: Route) -> List<Fraction> {

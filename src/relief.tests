@@ -2,7 +2,12 @@ import ./helpers { plain_route }
 import ./model { SmallRoute }
 import ./route_file
 
-fn plan_for(stops: Str) -> Plan { plan(route_file.parse("capacity 4\nrelief 2\n{stops}")) }
+fn plan_of_file(text: Str) -> Plan {
+  calendar = route_file.parse(text)
+  plan(calendar, all_nights.without_relief(calendar))
+}
+
+fn plan_for(stops: Str) -> Plan { plan_of_file("capacity 4\nrelief 2\n{stops}") }
 
 test "the relief bus joins at the first crowd, and doesn't run empty before it" {
   found = plan_for("""
@@ -26,10 +31,22 @@ test "a gain that's too small for a float still decides the start" {
   expect found.start == 0
 }
 
+test "one start serves all kinds, however rare the kind that needs it" {
+  found = plan_for("""
+    night Usual | odds 1000000
+    night Rare
+    stop Club  | off 0 | waiting 1 ; 5
+    stop Docks | off 1 | waiting 5 ; 0
+    stop End   | off 1 | waiting 0
+    """)
+  expect found.own_starts == [1, 0]
+  expect found.start == 0
+}
+
 test "each start strands as many as the model does, and none beats the one chosen" (
   small: SmallRoute,
 ) {
-  found = plan(route_file.parse(small.file()))
+  found = plan_of_file(small.file())
   modeled = List.filled_by(small.stops.size, start => small.stranded(start))
   expect found.stranded.map(people => people.exact()) == modeled.map(people => people.exact())
   expect not modeled.any(other => other.is_below(modeled[found.start]))

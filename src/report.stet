@@ -16,7 +16,7 @@ pub fn write(calendar: Calendar, precision: Precision) -> Text {
 
   // The report never says that all is well, or goes without a relief bus, if anyone can be left.
   claim (worst_stop called) == (truly_stranded.above != 0)
-  claim (relief.plan(calendar) called)
+  claim (relief.plan(calendar, _) called)
     == (truly_stranded.above != 0 and calendar.layout().capacity.relief > 0)
 
   // The riskiest stop, and the figure that the relief bus cuts, are those of the night bus alone.
@@ -24,7 +24,7 @@ pub fn write(calendar: Calendar, precision: Precision) -> Text {
   claim before relief_paragraphs(_, _, stranded, _) { stranded.value().same_as(truly_stranded) }
 
   route = calendar.layout()
-  alone = all_nights.follow(calendar, none)
+  alone = all_nights.without_relief(calendar)
   var paragraphs: List<Text> = [
     "The night bus alone, with room for {route.capacity.main}\n",
     stops_table(route, alone.overall, precision),
@@ -46,7 +46,7 @@ pub fn write(calendar: Calendar, precision: Precision) -> Text {
     paragraphs.push("No relief bus was tried, since its capacity is 0.\n")
   } else {
     paragraphs.push(worst_stop(route, alone.overall, precision))
-    plan = relief.plan(calendar)
+    plan = relief.plan(calendar, alone)
     paragraphs.append(relief_paragraphs(route, plan, stranded_alone, precision))
     placed = plan
   }
@@ -146,7 +146,7 @@ fn kinds_table(calendar: Calendar, alone: Forecasts, placed: Plan?, precision: P
     row.append(kind_cells(alone.kinds[at], precision))
     if placed is some(plan) {
       row.append(kind_cells(plan.forecasts.kinds[at], precision))
-      row.push(if alone.kinds[at].risk.is_zero() { "none" } else { "{plan.own_starts[at] + 1}" })
+      row.push(if alone.kinds[at].leaves_nobody() { "none" } else { "{plan.own_starts[at] + 1}" })
     }
 
     rows.push(row)
