@@ -82,7 +82,7 @@ pub spec fn is_step(
   tally: Tally,
   leaving: Buses,
 ) -> Bool {
-  if not question.calls_at(at, stop, capacity) { return true }
+  if question.ends_when_left or not question.calls_at(at, stop, capacity) { return true }
   if not arriving.loads.fullest.fits(question.route.capacity) { return true }
 
   here = share_of_answer(question, at, tally)

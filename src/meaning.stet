@@ -3,11 +3,11 @@
 //
 // To keep to whole numbers, it counts equally likely nights. At each stop a lot is drawn for every
 // place on both buses, taken or not, and one for the queue.
-part proofs/meaning
+part proofs/meaning, proofs/whole_risk
 
 import ./boarding { Load, Outcome, one_by_one }
 import ./ratio { Ratio }
-import ./route { Queue, Route, Stop, odds_total, ways }
+import ./route { Queue, RiderOdds, Route, Stop, odds_total, ways }
 
 pub type Figure = someone_left | waiting | boarded | left | main_load | relief_load
 
@@ -28,6 +28,7 @@ pub data Question {
   relief_start: Size?,  // the index of the stop where the relief bus joins, if it does
   figure: Figure,
   stop: Size?,  // the index of the stop that's asked about, or none for all of them added up
+  ends_when_left: Bool = false,  // once someone has been left, the later stops don't count
 }
 
 // Both buses start empty.
@@ -40,8 +41,15 @@ pub spec fn stranded_question(route: Route, relief_start: Size?) -> Question {
   Question { route, relief_start, figure: :left, stop: none }
 }
 
+// The chance that someone is left anywhere. A night only counts at the first stop that leaves
+// anyone.
+pub spec fn risk_question(route: Route, relief_start: Size?) -> Question {
+  Question { route, relief_start, figure: :someone_left, stop: none, ends_when_left: true }
+}
+
+// It's one of the questions that the stops' own figures answer.
 pub spec fn Question.is_for(self, route: Route, relief_start: Size?) -> Bool {
-  @route == route and @relief_start == relief_start
+  @route == route and @relief_start == relief_start and not @ends_when_left
 }
 
 pub spec fn Question.asks_about(self, at: Int) -> Bool { @stop is none or @stop == at }
@@ -120,14 +128,15 @@ pub spec fn Question.getting_on(self, at: Int, main: Int, relief: Int) -> Int {
 }
 
 // The same, over just the nights on which one of these queues is waiting.
-spec fn Question.with_any_of(self, queues: [Queue], at: Int, main: Int, relief: Int) -> Int {
+pub spec fn Question.with_any_of(self, queues: [Queue], at: Int, main: Int, relief: Int) -> Int {
   require at < @route.stops.size
   decreases (@route.stops.size - at, 0, queues.size)
 
   queue = queues.last() else return 0
   outcome = one_by_one(main, relief, capacity_at(@route, @relief_start, at), queue.people)
   here = if @asks_about(at) { @figure.of_night(queue.people, outcome) } else { 0 }
-  later = @on_arrival(at + 1, outcome.main, outcome.relief)
+  has_ended = @ends_when_left and outcome.left > 0
+  later = if has_ended { 0 } else { @on_arrival(at + 1, outcome.main, outcome.relief) }
   queue.odds.value() * (here * @nights_from(at + 1) + later)
     + @with_any_of(queues[..queues.size - 1], at, main, relief)
 }

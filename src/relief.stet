@@ -275,6 +275,7 @@ fn Outlook.before(self, stop: Stop, fullest_arriving: Load, capacity: Load) -> O
 spec fn Outlook.leads_on(self, question: Question, at: Int, stop: Stop, capacity: Load) -> Bool {
   question.figure is :left
     and question.stop is none
+    and not question.ends_when_left
     and question.calls_at(at, stop, capacity)
     and @is_true(question, at + 1)
 }

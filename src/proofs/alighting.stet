@@ -230,7 +230,7 @@ pub proof fn nights_in_grid(question: Question, at: Int, fullest: Load) {
   route.ways_multiply(stop.rider, capacity.relief - fullest.relief, fullest.relief)
 }
 
-spec fn casteljau(costs: [Nat], rider: RiderOdds, staying: Int, deciding: Int) -> Int {
+pub spec fn casteljau(costs: [Nat], rider: RiderOdds, staying: Int, deciding: Int) -> Int {
   decreases deciding
 
   if deciding <= 0 { return value_at(costs, staying) }
@@ -240,7 +240,7 @@ spec fn casteljau(costs: [Nat], rider: RiderOdds, staying: Int, deciding: Int) -
   )
 }
 
-spec fn is_row_before(row: [Nat], costs: [Nat], rider: RiderOdds) -> Bool {
+pub spec fn is_row_before(row: [Nat], costs: [Nat], rider: RiderOdds) -> Bool {
   row.size == costs.size and every load, cost in row {
     cost.value() == ways(rider, costs.size - 1 - load) * casteljau(costs, rider, 0, load)
   }

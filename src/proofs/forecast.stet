@@ -133,6 +133,7 @@ proof fn off_and_then_on(
 
   claim is_step(question, at, stop, capacity, arriving, tally, leaving)
 
+  if question.ends_when_left { return }
   if not question.calls_at(at, stop, capacity) or not fullest.fits(question.route.capacity) {
     return
   }
@@ -164,6 +165,7 @@ proof fn getting_on_in_parts(
   capacity: Load,
 ) {
   require question.calls_at(at, stop, capacity), figure == question.figure, queues == stop.queues
+  require not question.ends_when_left
   claim staying.weigh((main, relief) => question.getting_on(at, main, relief))
     == question.times_counted(at) * weighed_here(staying, figure, queues, capacity)
       + weighed_later(staying, question, at + 1, queues, capacity)

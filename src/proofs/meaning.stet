@@ -43,7 +43,7 @@ pub proof fn Question.here_and_later(
   main: Int,
   relief: Int,
 ) {
-  require @calls_at(at, stop, capacity)
+  require @calls_at(at, stop, capacity), not @ends_when_left
   claim @getting_on(at, main, relief)
     == @times_counted(at) * @figure.over_queues(stop.queues, capacity, main, relief)
       + @after_queues(at + 1, stop.queues, capacity, main, relief)
@@ -59,7 +59,9 @@ proof fn Question.split_queues(
   main: Int,
   relief: Int,
 ) {
-  require at < @route.stops.size, capacity == capacity_at(@route, @relief_start, at)
+  require at < @route.stops.size,
+    capacity == capacity_at(@route, @relief_start, at),
+    not @ends_when_left
   claim @with_any_of(queues, at, main, relief)
     == @times_counted(at) * @figure.over_queues(queues, capacity, main, relief)
       + @after_queues(at + 1, queues, capacity, main, relief)
