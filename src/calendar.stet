@@ -1,7 +1,10 @@
 // The kinds of night on which a route runs, and how their figures make those for all nights.
+part proofs/calendar
+
 import big { Nat }
 import ./fraction { Fraction }
-import ./meaning { Figure, Question }
+import ./grid { value_at }
+import ./meaning { Figure, Question, risk_question }
 import ./ratio { Ratio }
 import ./route { Route }
 import ./tally { Tally }
@@ -52,7 +55,11 @@ spec fn by_odds(kinds: [Kind], figures: [Ratio]) -> Ratio {
   by_odds(kinds[..last], figures).plus(figure.times(kinds[last].odds.value()))
 }
 
-pub spec fn odds_total(kinds: [Kind]) -> Int { kinds.sum(kind => kind.odds.value()) }
+pub spec fn odds_total(kinds: [Kind]) -> Int {
+  claim result >= kinds.size
+
+  kinds.sum(kind => kind.odds.value())
+}
 
 // What a figure comes to over all nights, at one stop or at all of them added up.
 pub spec fn Calendar.answer(self, relief_start: Size?, figure: Figure, stop: Size?) -> Ratio {
@@ -63,35 +70,75 @@ pub spec fn Calendar.stranded(self, relief_start: Size?) -> Ratio {
   @answer(relief_start, :left, none)
 }
 
+// The chance, over all nights, that someone is left anywhere.
+pub spec fn Calendar.risk(self, relief_start: Size?) -> Ratio {
+  @weighted(@kinds.map(kind => risk_question(kind.route, relief_start).answer()))
+}
+
 // Given a risk or an average for each kind, returns the one for all nights.
 pub fn Calendar.mix(self, figures: [Fraction]) -> Fraction {
   require figures.size == @kinds.size
 
+  spec values = figures.map(figure => figure.value())
+  claim result.value().same_as(@weighted(values))
+
   repeats = @repeats(figures.map(figure => figure.denominator))
+  prove @are_repeats(repeats, bottoms(values))
   var count = Nat.zero(), nights = Nat.zero()
   for at, figure in figures {
+    invariant count.value() == repeated(tops(values), repeats, at)
+    invariant nights.value() == repeated(bottoms(values), repeats, at)
+
     count = count.add(figure.numerator.mul(repeats[at]))
     nights = nights.add(figure.denominator.mul(repeats[at]))
   }
 
-  Fraction { numerator: count, denominator: nights }
+  mixed = Fraction { numerator: count, denominator: nights }
+  proof @pools(values, repeats, mixed.value())
+  mixed
 }
 
 // The same, for all the figures of one stop.
 pub fn Calendar.mix_tallies(self, tallies: [Tally]) -> Tally {
   require tallies.size == @kinds.size
+  claim every figure: Figure {
+    result.average(figure).same_as(@weighted(averages(tallies, figure)))
+  }
 
+  spec nights = tallies.map(tally => tally.nights.value())
   repeats = @repeats(tallies.map(tally => tally.nights))
+  prove @are_repeats(repeats, nights)
   var mixed = Tally.empty()
-  for at, tally in tallies { mixed.add(tally, repeats[at]) }
+  for at, tally in tallies {
+    invariant mixed.nights.value() == repeated(nights, repeats, at)
+    invariant at == 0 or mixed.nights.value() > 0
+    invariant every figure: Figure {
+      mixed.count(figure) == repeated(tops(averages(tallies, figure)), repeats, at)
+    }
+
+    mixed.add(tally, repeats[at])
+  }
+
+  prove every figure: Figure {
+    mixed.average(figure).same_as(@weighted(averages(tallies, figure)))
+  } by {
+    prove bottoms(averages(tallies, figure)) == nights
+    @pools(averages(tallies, figure), repeats, mixed.average(figure))
+  }
+
   mixed
+}
+
+pub spec fn averages(tallies: [Tally], figure: Figure) -> [Ratio] {
+  tallies.map(tally => tally.average(figure))
 }
 
 // Each kind was counted over its own number of nights. This finds how many times to repeat those,
 // so that the kinds come in proportion to their odds. It uses the least numbers that will do, since
 // the product of all the kinds' nights would be very long.
 fn Calendar.repeats(self, nights: [Nat]) -> List<Nat> {
-  require nights.size == @kinds.size
+  require nights.size == @kinds.size, nights.all(count => not count.is_zero())
+  claim @are_repeats(result, nights.map(count => count.value()))
 
   fraction.in_whole_numbers(List.filled_by(nights.size, at => Fraction {
     numerator: @kinds[at].odds,

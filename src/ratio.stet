@@ -64,3 +64,18 @@ pub proof fn moved_across(
 
   same_through(sum, done.plus(rest), done.plus(part.plus(now_rest)))
 }
+
+pub proof fn ordered_sums(a: Ratio, b: Ratio, c: Ratio, d: Ratio) {
+  require not c.is_below(a), not d.is_below(b)
+  claim not c.plus(d).is_below(a.plus(b))
+}
+
+pub proof fn same_order(a: Ratio, b: Ratio, c: Ratio, d: Ratio) {
+  require a.same_as(c), b.same_as(d)
+  claim a.is_below(b) == c.is_below(d)
+}
+
+pub proof fn regrouped(a: Ratio, b: Ratio, c: Ratio, d: Ratio, factor: Int) {
+  claim a.plus(b).plus(c.plus(d).times(factor))
+    == a.plus(c.times(factor)).plus(b.plus(d.times(factor)))
+}
