@@ -1,9 +1,12 @@
 // The forecast for each kind of night, and the one for all nights together.
+part proofs/all_nights
+
 import parallel
-import ./calendar { Calendar }
+import ./calendar { Calendar, averages }
 import ./forecast
 import ./fraction { Fraction }
-import ./meaning { Figure }
+import ./meaning { Figure, Question, risk_question }
+import ./ratio { Ratio }
 import ./risk
 import ./route { Route }
 import ./tally { Tally }
@@ -20,22 +23,30 @@ pub data Forecasts { kinds: List<Forecast>, overall: Forecast }
 // Each kind's figures are its true ones, and those for all nights are the kinds' own, weighted by
 // their shares.
 pub spec fn Forecasts.are_true(self, calendar: Calendar, relief_start: Size?) -> Bool {
-  @kinds.size == calendar.kinds.size
-    and (every at, kind in @kinds { kind.is_true(calendar.kinds[at].route, relief_start) })
+  are_true_kinds(@kinds, calendar, relief_start)
     and @overall.is_true_overall(calendar, relief_start)
 }
 
+pub spec fn are_true_kinds(kinds: [Forecast], calendar: Calendar, relief_start: Size?) -> Bool {
+  kinds.size == calendar.kinds.size
+    and every at, kind in kinds { kind.is_true(calendar.kinds[at].route, relief_start) }
+}
+
 pub spec fn Forecast.is_true(self, route: Route, relief_start: Size?) -> Bool {
+  opaque
   forecast.is_true_forecast(@tallies, route, relief_start)
+    and @risk.value().same_as(risk_question(route, relief_start).answer())
 }
 
 pub spec fn Forecast.is_true_overall(self, calendar: Calendar, relief_start: Size?) -> Bool {
-  @tallies.size == calendar.layout().stops.size and every figure: Figure {
-    forecast.total(@tallies, figure).same_as(calendar.answer(relief_start, figure, none))
-      and every at, tally in @tallies {
-        tally.average(figure).same_as(calendar.answer(relief_start, figure, at))
-      }
-  }
+  @tallies.size == calendar.layout().stops.size
+    and @risk.value().same_as(calendar.risk(relief_start))
+    and every figure: Figure {
+      forecast.total(@tallies, figure).same_as(calendar.answer(relief_start, figure, none))
+        and every at, tally in @tallies {
+          tally.average(figure).same_as(calendar.answer(relief_start, figure, at))
+        }
+    }
 }
 
 pub fn without_relief(calendar: Calendar) -> Forecasts {
@@ -44,37 +55,67 @@ pub fn without_relief(calendar: Calendar) -> Forecasts {
   Forecasts.of(calendar, calendar.kinds.map(kind => follow_kind(kind.route, none)))
 }
 
-// `start` is the index of the stop where the relief bus joins. It changes nothing on a kind of
-// night that never leaves anyone.
+// `start` is the index of the stop where the relief bus joins.
 pub fn with_relief(calendar: Calendar, alone: Forecasts, start: Size) -> Forecasts {
   proved require alone.are_true(calendar, none)
   claim result.are_true(calendar, start)
 
-  kinds = List.filled_by(calendar.kinds.size, at => {
-    if alone.kinds[at].leaves_nobody() {
-      alone.kinds[at]
-    } else {
-      follow_kind(calendar.kinds[at].route, start)
-    }
-  })
+  var kinds = List<Forecast>()
+  for at, kind in calendar.kinds {
+    invariant kinds.size == at
+    invariant every done, found in kinds { found.is_true(calendar.kinds[done].route, start) }
+
+    kinds.push(alone.kinds[at].with_relief(kind.route, start))
+  }
 
   Forecasts.of(calendar, kinds)
 }
 
-fn Forecasts.of(calendar: Calendar, take kinds: List<Forecast>) -> Forecasts {
-  tallies = parallel.filled_by(calendar.layout().stops.size, at => {
-    calendar.mix_tallies(kinds.map(kind => kind.tallies[at]))
-  })
+// The relief bus changes nothing on a kind of night that never leaves anyone.
+fn Forecast.with_relief(self, route: Route, start: Size) -> Forecast {
+  proved require @is_true(route, none)
+  claim result.is_true(route, start)
 
-  overall = Forecast { tallies, risk: calendar.mix(kinds.map(kind => kind.risk)) }
-  Forecasts { kinds, overall }
+  if not @leaves_nobody() { return follow_kind(route, start) }
+  proof @holds_with_relief(route, start)
+  self
 }
 
 fn follow_kind(route: Route, relief_start: Size?) -> Forecast {
+  claim result.is_true(route, relief_start)
+
   (tallies, whole_risk) = parallel.both_complete(
     () => forecast.follow(route, relief_start),
     () => risk.on_whole_route(route, relief_start),
   )
 
   Forecast { tallies, risk: whole_risk }
+}
+
+fn Forecasts.of(calendar: Calendar, take kinds: List<Forecast>) -> Forecasts {
+  claim every relief_start: Size? {
+    if are_true_kinds(old kinds, calendar, relief_start) { result.are_true(calendar, relief_start) }
+  }
+
+  tallies = parallel.filled_by(calendar.layout().stops.size, at => mix_stop(calendar, kinds, at))
+  risks = kinds.map(kind => kind.risk)
+  prove risks.map(chance => chance.value()) == kinds.map(kind => kind.risk.value())
+  overall = Forecast { tallies, risk: calendar.mix(risks) }
+  prove every relief_start: Size? {
+    if are_true_kinds(kinds, calendar, relief_start) {
+      overall.is_true_overall(calendar, relief_start)
+    }
+  } by {
+    mix_is_true(overall, calendar, kinds, relief_start)
+  }
+
+  Forecasts { kinds, overall }
+}
+
+fn mix_stop(calendar: Calendar, kinds: [Forecast], at: Int) -> Tally {
+  claim is_mix(result, calendar, kinds, at)
+
+  tallies = kinds.map(kind => kind.tallies[at])
+  prove every figure: Figure { averages(tallies, figure) == at_stop(kinds, at, figure) }
+  calendar.mix_tallies(tallies)
 }

@@ -63,7 +63,11 @@ pub spec fn odds_total(kinds: [Kind]) -> Int {
 
 // What a figure comes to over all nights, at one stop or at all of them added up.
 pub spec fn Calendar.answer(self, relief_start: Size?, figure: Figure, stop: Size?) -> Ratio {
-  @weighted(@kinds.map(kind => Question { route: kind.route, relief_start, figure, stop }.answer()))
+  @weighted(@answers(relief_start, figure, stop))
+}
+
+pub spec fn Calendar.answers(self, relief_start: Size?, figure: Figure, stop: Size?) -> [Ratio] {
+  @kinds.map(kind => Question { route: kind.route, relief_start, figure, stop }.answer())
 }
 
 pub spec fn Calendar.stranded(self, relief_start: Size?) -> Ratio {
@@ -71,8 +75,10 @@ pub spec fn Calendar.stranded(self, relief_start: Size?) -> Ratio {
 }
 
 // The chance, over all nights, that someone is left anywhere.
-pub spec fn Calendar.risk(self, relief_start: Size?) -> Ratio {
-  @weighted(@kinds.map(kind => risk_question(kind.route, relief_start).answer()))
+pub spec fn Calendar.risk(self, relief_start: Size?) -> Ratio { @weighted(@risks(relief_start)) }
+
+pub spec fn Calendar.risks(self, relief_start: Size?) -> [Ratio] {
+  @kinds.map(kind => risk_question(kind.route, relief_start).answer())
 }
 
 // Given a risk or an average for each kind, returns the one for all nights.

@@ -3,7 +3,7 @@
 //
 // To keep to whole numbers, it counts equally likely nights. At each stop a lot is drawn for every
 // place on both buses, taken or not, and one for the queue.
-part proofs/meaning, proofs/whole_risk
+part proofs/meaning, proofs/quiet, proofs/whole_risk
 
 import ./boarding { Load, Outcome, one_by_one }
 import ./ratio { Ratio }

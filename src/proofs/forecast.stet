@@ -271,7 +271,7 @@ proof fn totals_share_a_denominator(tallies: [Tally]) {
   }
 }
 
-proof fn total_with_last(tallies: [Tally], figure: Figure) {
+pub proof fn total_with_last(tallies: [Tally], figure: Figure) {
   spec last = tallies.size - 1
 
   require last >= 0
