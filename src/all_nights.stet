@@ -49,6 +49,12 @@ pub spec fn Forecast.is_true_overall(self, calendar: Calendar, relief_start: Siz
     }
 }
 
+// The whole route's risk is never below any stop's, nor above their sum.
+pub spec fn Forecast.is_within_bounds(self) -> Bool {
+  (every tally in @tallies { not @risk.value().is_below(tally.average(:someone_left)) })
+    and not forecast.total(@tallies, :someone_left).is_below(@risk.value())
+}
+
 pub fn without_relief(calendar: Calendar) -> Forecasts {
   claim result.are_true(calendar, none)
 

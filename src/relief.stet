@@ -37,10 +37,7 @@ pub fn plan(calendar: Calendar, alone: Forecasts) -> Plan {
   spec stops = calendar.layout().stops.size
   claim result.stranded.size == stops
   claim is_last_of_fewest(result.stranded, result.start)
-  claim every start, average in result.stranded {
-    average.value().same_as(calendar.stranded(start))
-  }
-
+  claim are_true_overall(result.stranded, calendar)
   claim result.forecasts.are_true(calendar, result.start)
   claim result.fewest().value().same_as(calendar.stranded(result.start))
 
@@ -55,21 +52,27 @@ pub fn plan(calendar: Calendar, alone: Forecasts) -> Plan {
   claim result.own_starts.size == calendar.kinds.size
   claim every at, kind in calendar.kinds { is_best_start(result.own_starts[at], kind.route) }
 
-  by_kind = List.filled_by(calendar.kinds.size, at => {
-    stranded_on_kind(calendar.kinds[at].route, alone.kinds[at])
-  })
-
-  stranded = parallel.filled_by(calendar.layout().stops.size, start => {
-    calendar.mix(by_kind.map(averages => averages[start]))
-  })
-
+  by_kind = stranded_by_kind(calendar, alone)
+  stranded =
+    parallel.filled_by(calendar.layout().stops.size, start => mix_start(calendar, by_kind, start))
   start = best_start(stranded)
+  proof is_best_overall(calendar, stranded, start)
   forecasts = all_nights.with_relief(calendar, alone, start)
   if forecast.stranded(forecasts.overall.tallies).compare(stranded[start]) != 0 {
     panic("the forward and backward passes disagree about the best start")
   }
 
-  Plan { stranded, start, forecasts, own_starts: by_kind.map(averages => best_start(averages)) }
+  own_starts = by_kind.map(averages => best_start(averages))
+  prove every at, kind in calendar.kinds { is_best_start(own_starts[at], kind.route) } by {
+    is_best_for_kind(kind.route, by_kind[at], own_starts[at])
+  }
+
+  Plan { stranded, start, forecasts, own_starts }
+}
+
+// Each start's average is the kinds' true ones, weighted by their shares.
+pub spec fn are_true_overall(stranded: [Fraction], calendar: Calendar) -> Bool {
+  every start, average in stranded { average.value().same_as(calendar.stranded(start)) }
 }
 
 // Each start's average is the one from playing out every night with the relief bus joining there.
@@ -111,14 +114,51 @@ fn best_start(stranded: [Fraction]) -> Size {
   best
 }
 
+fn mix_start(calendar: Calendar, by_kind: [List<Fraction>], start: Size) -> Fraction {
+  proved require are_true_by_kind(by_kind, calendar)
+  claim result.value().same_as(calendar.stranded(start))
+
+  averages = by_kind.map(stranded => stranded[start])
+  mixed = calendar.mix(averages)
+  proof calendar.weighting_keeps_value(
+    mixed.value(),
+    averages.map(average => average.value()),
+    calendar.answers(start, :left, none),
+  )
+  mixed
+}
+
+fn stranded_by_kind(calendar: Calendar, alone: Forecasts) -> List<List<Fraction>> {
+  proved require alone.are_true(calendar, none)
+  claim are_true_by_kind(result, calendar)
+
+  var by_kind = List<List<Fraction>>()
+  for at, kind in calendar.kinds { by_kind.push(stranded_on_kind(kind.route, alone.kinds[at])) }
+  by_kind
+}
+
+spec fn are_true_by_kind(by_kind: [List<Fraction>], calendar: Calendar) -> Bool {
+  by_kind.size == calendar.kinds.size and every at, stranded in by_kind {
+    route = calendar.kinds[at].route
+    stranded.size == route.stops.size and are_true_averages(stranded, route)
+  }
+}
+
 // Trying the starts is most of the work, and a quiet kind of night has no need of it.
 fn stranded_on_kind(route: Route, alone: Forecast) -> List<Fraction> {
   proved require alone.is_true(route, none)
   claim result.size == route.stops.size
   claim are_true_averages(result, route)
 
-  if alone.leaves_nobody() { return List.filled(route.stops.size, Fraction.whole(0)) }
-  stranded_by_start(route)
+  if not alone.leaves_nobody() { return stranded_by_start(route) }
+
+  prove every start in 0..route.stops.size {
+    stranded_question(route, start).answer().above == 0
+  } by {
+    meaning.relief_changes_nothing(stranded_question(route, start))
+  }
+
+  List.filled(route.stops.size, Fraction.whole(0))
 }
 
 fn stranded_by_start(route: Route) -> List<Fraction> {

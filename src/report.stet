@@ -23,6 +23,14 @@ pub fn write(calendar: Calendar, precision: Precision) -> Text {
   claim before worst_stop(_, shown, _) { shown.is_true_overall(calendar, none) }
   claim before relief_paragraphs(_, _, stranded, _) { stranded.value().same_as(truly_stranded) }
 
+  // The kinds' figures are those with no relief bus, and with one from the chosen start.
+  claim (kinds_table called) == calendar.names_kinds()
+  claim before kinds_table(_, shown, placed, _) {
+    shown.are_true(calendar, none)
+      and (placed is none) == (truly_stranded.above == 0 or calendar.layout().capacity.relief == 0)
+      and if placed is some(plan) { plan.forecasts.are_true(calendar, plan.start) } else { true }
+  }
+
   route = calendar.layout()
   alone = all_nights.without_relief(calendar)
   var paragraphs: List<Text> = [

@@ -122,3 +122,39 @@ proof fn Forecast.holds_with_relief(self, route: Route, start: Size) {
     meaning.relief_changes_nothing(question)
   }
 }
+
+pub proof fn Forecast.true_risk_is_within_bounds(self, calendar: Calendar, relief_start: Size?) {
+  require @is_true_overall(calendar, relief_start)
+  claim @is_within_bounds()
+
+  risks = calendar.risks(relief_start)
+  prove every at, tally in @tallies {
+    not @risk.value().is_below(tally.average(:someone_left))
+  } by {
+    here = calendar.answers(relief_start, :someone_left, at)
+    prove every kind, chance in here { not risks[kind].is_below(chance) } by {
+      meaning.risk_is_within_bounds(calendar.kinds[kind].route, relief_start, at)
+    }
+
+    calendar.weighting_keeps_order(here, risks)
+    ratio.same_order(
+      @risk.value(),
+      tally.average(:someone_left),
+      calendar.weighted(risks),
+      calendar.weighted(here),
+    )
+  }
+
+  sums = calendar.answers(relief_start, :someone_left, none)
+  prove every kind, chance in risks { not sums[kind].is_below(chance) } by {
+    meaning.risk_is_within_bounds(calendar.kinds[kind].route, relief_start, 0)
+  }
+
+  calendar.weighting_keeps_order(risks, sums)
+  ratio.same_order(
+    forecast.total(@tallies, :someone_left),
+    @risk.value(),
+    calendar.weighted(sums),
+    calendar.weighted(risks),
+  )
+}

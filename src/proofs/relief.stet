@@ -123,12 +123,55 @@ proof fn Outlook.costs_on_boarding(
   }
 }
 
-pub proof fn beats_none(route: Route, start: Size) {
-  spec chosen = stranded_question(route, start).answer()
+proof fn is_best_for_kind(route: Route, stranded: [Fraction], start: Size) {
+  require stranded.size == route.stops.size,
+    are_true_averages(stranded, route),
+    is_last_of_fewest(stranded, start)
+  claim is_best_start(start, route)
 
-  require not stranded_question(route, route.stops.size - 1).answer().is_below(chosen)
+  here = stranded_question(route, start).answer()
+  prove every other in 0..route.stops.size {
+    there = stranded_question(route, other).answer()
+    if other > start { here.is_below(there) } else { not there.is_below(here) }
+  } by {
+    ratio.same_order(
+      stranded[start].value(),
+      stranded[other].value(),
+      here,
+      stranded_question(route, other).answer(),
+    )
+    ratio.same_order(
+      stranded[other].value(),
+      stranded[start].value(),
+      stranded_question(route, other).answer(),
+      here,
+    )
+  }
+}
 
-  claim not stranded_question(route, none).answer().is_below(chosen)
+proof fn is_best_overall(calendar: Calendar, stranded: [Fraction], start: Size) {
+  require stranded.size == calendar.layout().stops.size, are_true_overall(stranded, calendar)
+  require is_last_of_fewest(stranded, start)
 
-  meaning.last_start_does_no_harm(route)
+  spec chosen = calendar.stranded(start)
+  claim every other in 0..stranded.size { not calendar.stranded(other).is_below(chosen) }
+  claim not calendar.stranded(none).is_below(chosen)
+
+  prove every other in 0..stranded.size { not calendar.stranded(other).is_below(chosen) } by {
+    ratio.same_order(
+      stranded[other].value(),
+      stranded[start].value(),
+      calendar.stranded(other),
+      chosen,
+    )
+  }
+
+  last = stranded.size - 1
+  (helped, alone) = (calendar.answers(last, :left, none), calendar.answers(none, :left, none))
+  prove every at, average in helped { not alone[at].is_below(average) } by {
+    meaning.last_start_does_no_harm(calendar.kinds[at].route)
+  }
+
+  calendar.weighting_keeps_order(helped, alone)
+  prove not calendar.stranded(last).is_below(chosen)
 }
