@@ -5,6 +5,8 @@
 //     night Quiet | odds 6
 //     night Match day
 //     stop Market Square | off 10% | waiting 2 5 ; 10:25% 20:50% 30:25%
+part proofs/route_file
+
 import ./boarding { Load }
 import ./calendar { Calendar, Kind }
 import ./fraction { Fraction, number_in, whole_in }
@@ -108,7 +110,9 @@ pub fn parse(text: Str) -> Calendar {
     draft.add(line.trim(), line_number) catch problem { fail Mistake { problem, line_number } }
   }
 
-  draft.finish()
+  calendar = draft.finish()
+  proof draft.gives_the_calendar(calendar, lines)
+  calendar
 }
 
 // There's a kind for each night line, in order, or else just one, and each has its own entries.
@@ -213,6 +217,8 @@ fn Draft.add(edit self, line: Str, line_number: Int) {
 }
 
 fn Draft.finish(self) -> Calendar {
+  claim if succeeds { @gives(result) }
+
   main = @capacity else fail Mistake { problem: :no_capacity }
   if @stops.is_empty() { fail Mistake { problem: :no_stops } }
   if @relief is some(relief) and relief.capacity >= main {
@@ -229,13 +235,26 @@ fn Draft.finish(self) -> Calendar {
   odds = fraction.in_whole_numbers(@kinds.map(kind => kind.odds.number))
   var kinds = List<Kind>()
   for at, kind in @kinds {
+    invariant kinds.size == at and every done, found in kinds {
+      found.name == @kinds[done].name
+        and found.odds == odds[done]
+        and found.route.capacity == capacity
+        and @gives_stops(found.route.stops, done)
+    }
+
     kinds.push(Kind { name: kind.name, odds: odds[at], route: @route_on(at, capacity) })
   }
 
+  prove kinds.map(kind => kind.odds) == odds
+  prove are_kinds_of(kinds, @kinds)
   Calendar { kinds }
 }
 
 fn Draft.route_on(self, kind: Size, capacity: Load) -> Route {
+  claim if succeeds {
+    result.capacity == capacity and @gives_stops(result.stops, kind)
+  }
+
   stops = @stops.map(stop => {
     stop.on(kind, @kinds.size) catch problem {
       fail Mistake { problem, line_number: stop.line_number }
@@ -247,6 +266,8 @@ fn Draft.route_on(self, kind: Size, capacity: Load) -> Route {
 
 // `kinds` is the number of night lines.
 fn WrittenStop.on(self, kind: Size, kinds: Size) -> Stop {
+  claim if succeeds { @gives(result, kind, kinds) }
+
   Stop {
     name: @name,
     rider: @off[entry_for(kind, kinds, "off", @off.size)],
