@@ -43,6 +43,19 @@ test "one start serves all kinds, however rare the kind that needs it" {
   expect found.start == 0
 }
 
+// Trying the starts on the quiet kind would take minutes, since its grid has a million loads.
+test "no time goes on the relief bus for a kind that never leaves anyone" {
+  shuttle = "stop Shuttle | off 1 | waiting 1000 ; 0\n".repeat(4)
+  found = plan_of_file("""
+    capacity 1000
+    relief 999
+    night Quiet
+    night Busy
+    {shuttle}stop End | off 1 | waiting 0 ; 1001
+    """)
+  expect found.start == 4
+}
+
 test "each start strands as many as the model does, and none beats the one chosen" (
   small: SmallRoute,
 ) {
