@@ -6,6 +6,8 @@ smaller relief bus should join the route.
     stet build
     tmp/main examples/saturday.route
     tmp/main --exact examples/saturday.route    # fractions in lowest terms, with no rounding
+    tmp/main examples/match_day.route           # a route with kinds of night
+    tmp/main --night Friday examples/match_day.route
 
 ## The route
 This is examples/saturday.route. To read a route from standard input, name it as `-`.
@@ -27,7 +29,40 @@ This is examples/saturday.route. To read a route from standard input, name it as
 - `off` is the chance that each rider gets off at that stop, written as `20%`, `0.2` or `1/5`.
 - `waiting` lists each number of people who may be there, with its odds. Give chances that add up
   to exactly 1, or else whole numbers: `2:3 12:1` is 2 people on three nights in four. A number
-  alone has odds of 1, so `0 0 3 4 15` can be the counts from five past nights.
+  alone has odds of 1, so `0 0 3 4 15` is nobody on two nights in five.
+
+### Kinds of night
+A busy night is busy at every stop. A route like the one above treats the queues as unrelated, so
+**pooled counts from past nights can understate the number stranded,** and by a long way. To keep a
+night's queues together, name the kinds of night, on lines anywhere. This is
+examples/match_day.route.
+
+    capacity 12
+    relief 4
+    night Quiet | odds 4
+    night Friday | odds 2
+    night Match day
+
+    stop Depot     | off 0               | waiting 0 2
+    stop Stadium   | off 10%             | waiting 0 1 ; 1 3 ; 9:25% 14:75%
+    stop Old Town  | off 20% ; 10% ; 50% | waiting 1 3 ; 5 7 ; 4 9
+    stop Infirmary | off 1/4             | waiting 2 ; 2:3 8:1 ; 5
+
+- A kind's `odds` are like those after `waiting`: whole numbers, 1 if left out, or chances that add
+  up to exactly 1. They can't be 0, and a name can't repeat.
+- `off` and `waiting` each take one entry for all kinds, or one for each kind in the order of the
+  `night` lines, separated by `;`.
+- A night is of one kind from the first stop to the last.
+
+If you have counts from past nights, enter each night as its own kind:
+
+    capacity 10
+    night 2 May
+    night 9 May
+    stop Depot | off 0 | waiting 2 ; 8
+    stop Mill  | off 0 | waiting 2 ; 8
+
+The night bus strands 3 people there on average. Pooled as `waiting 2 8`, the same counts say 1.5.
 
 ## The report
 
@@ -41,7 +76,7 @@ This is examples/saturday.route. To read a route from standard input, name it as
     5  Infirmary       12.84%    4.500    3.987  0.513      31.595
     6  Railway Bridge   0.16%    4.400    4.397  0.003      20.195
     7  Moor End            0%        0        0      0           0
-       Whole route              50.900   47.410  3.490
+       Whole route     40.96%   50.900   47.410  3.490
 
     Risk is the chance that someone is left. The rest are people on an average night.
 
@@ -69,30 +104,55 @@ This is examples/saturday.route. To read a route from standard input, name it as
     5  Infirmary        2.35%    4.500    4.432   0.068      31.595      2.476
     6  Railway Bridge  <0.01%    4.400    4.400  <0.001      20.195      1.241
     7  Moor End            0%        0        0       0           0          0
-       Whole route              50.900   50.411   0.489
+       Whole route      8.90%   50.900   50.411   0.489
 
     The relief bus should join at stop 3, Theatre Royal.
     That cuts the average number stranded from 3.490 to 0.489.
 
-Of starts that tie exactly, the relief bus takes the last, which is the shortest run.
+The whole route's risk is the chance that at least one person is left somewhere that night. Of
+starts that tie exactly, the relief bus takes the last, which is the shortest run.
 
-The exit code is 1 for a mistake in the route, 2 for a wrong command line or a file that can't be
-read, and 3 if the report can't be written. It's 141 if the report's reader closes the pipe, and 102
-if memory runs out.
+With kinds of night, those tables cover all nights together, and the relief bus has one start for
+them all. The report then ends with this table:
+
+    Each kind of night
+
+    #  Night       Share    Risk  Stranded  Risk with relief  Stranded with relief  Own start
+    1  Quiet      57.14%      0%         0                0%                     0       none
+    2  Friday     28.57%  22.48%     0.637             3.21%                 0.047          4
+    3  Match day  14.29%  91.07%     5.048            33.94%                 0.903          2
+
+Share is the chance of that kind. The risks and averages are for the whole route on such a night,
+first with the night bus alone, and then with the relief bus from the report's start. Own start is
+the stop that would be chosen if all nights were of that kind, or `none` if the night bus never
+leaves anyone on them. If no relief bus is placed, the last three columns are left out.
+
+`--night NAME` checks the whole route, and then prints the report as if every night were of that
+kind.
+
+The exit code is 1 for a mistake in the route, 2 for a wrong command line, a `--night` that isn't one
+of the route's kinds or a file that can't be read, and 3 if the report can't be written. It's 141 if
+the report's reader closes the pipe, and 102 if memory runs out.
 
 Exact fractions get longer at every stop. On four cores, 30 stops with buses of 60 and 16 take a
 second, and 80 stops with buses of 100 and 40 take 35 seconds and 190 MB. Each entry after
 `waiting` costs time, even a repeat, so a year of counts is much quicker as `3:120 4:245` than as
-365 numbers.
+365 numbers. Twelve kinds take about as long as twelve separate routes. If each kind's chances have
+an unrelated denominator, as 1/101 and 1/103 do, the fractions for all nights are twelve times as
+long. Then `--exact`, or a route of hundreds of stops, takes two or three times as long as that.
 
 ## What's proved, and what's tested
 src/meaning.stet says what each figure means, by going through every possible night one person at a
 time: each rider gets off or stays on, and only then does the queue board. The proofs compare the
-program with that. Their lemmas are in src/proofs/.
+program with that, and src/calendar.stet says how the kinds of night are weighted. Their lemmas are
+in src/proofs/.
 
 Proved, for every forecast that finishes:
 - Every risk and average, at each stop and for the whole route, is exactly the one from playing out
   every night. That holds with no relief bus, and with one that joins at any stop.
+- Every risk and average over all nights is exactly the kinds' own, weighted by their shares. With
+  one kind, as on a route without `night` lines, the weighting changes nothing.
+- The whole route's risk is never below any stop's, nor above their sum.
 - In the forecast, no bus leaves a stop with more people than the route gives it room for, and the
   relief bus carries nobody before it joins.
 - Boarding leaves nobody while there's room. The relief bus only takes people when the night bus is
@@ -102,11 +162,15 @@ Proved, for every forecast that finishes:
 - After every stop, the chances of all the possible loads add up to exactly 1.
 - A stop's risk is never above 1, and is 0 just when the average number left there is 0.
 - The average for each of the relief bus's starts is its true one. The start that's chosen strands
-  the fewest, is the last of any that tie, and never strands more than having no relief bus.
+  the fewest, is the last of any that tie, and never strands more than having no relief bus,
+  all of that over all nights. A kind's own start is the last that strands the fewest on that kind.
 - Whenever the night bus alone can leave someone, a riskiest stop is picked, and the relief bus is
   planned if it has any room. That stop has the highest risk, and is the first of any that tie.
 - A route that's accepted has a stop for each `stop` line, in order, and the capacities that are
   written, with half for a relief bus that's left out. Only comments and blank lines are skipped.
+- It has a kind for each `night` line, in order, with that name and odds in the written proportions.
+  Each kind gets its own entry after `off` and `waiting`, or the only one. Any other number of
+  entries is refused, and so are kinds whose chances don't add up to 1.
 - Each count, chance and odds in a `stop` line is read as the number that's written. The
   whole-number odds keep those proportions, and only a queue with odds of 0 is dropped. A chance of
   getting off that's above 1 is refused, and so are chances of waiting that don't add up to 1.
@@ -116,18 +180,21 @@ Proved, for every forecast that finishes:
 
 Checked on every run:
 - Reducing a fraction uses the library's greatest common divisor, which isn't proved. The program
-  checks that it divides both terms, and would stop if it didn't. The proofs about reading numbers
-  and writing exact fractions rest on that check.
+  checks that it divides both terms, and would stop if it didn't. The proofs about reading numbers,
+  weighting the kinds and writing exact fractions rest on that check.
 - The average for the chosen start is worked out twice, from each end of the route, and the two have
   to agree exactly.
 
 Only tested:
-- The other refusals, such as that of an unusual line break, and that a valid route is accepted.
+- The other refusals, such as that of an unusual line break or a repeated kind, and that a valid
+  route is accepted.
+- That `--night` prints the report of just that kind.
 - That each figure is printed in its own row and column, the report's words and names, and the exit
   codes.
 - That a fraction's terms are the lowest.
 - That a forecast finishes, with no crash.
 
-The tests compare every row of the exact report with a separate model that goes person by person.
-It reaches 8 stops, 12 places and 5 queues a stop, with chances written as ratios, percentages or
-decimals. On a route of 30 stops, the built program agrees with a forecast in floats.
+The tests compare every row of the exact report with a separate model that goes person by person. It
+reaches 8 stops, 12 places, 5 queues a stop and 3 kinds, with chances written as ratios, percentages
+or decimals. On a route of 30 stops, the built program agrees with a forecast in floats. On one of
+24 stops, its figures for twelve kinds agree exactly with those of twelve separate routes.

@@ -17,6 +17,22 @@ import ./route_file
 //
 // After "off" is the chance that each rider gets off. After "waiting" is each
 // number of people who may be there, with its chance or its relative odds.
+//
+// A busy night is busy at every stop, so a route may name kinds of night, with
+// their odds. "off" and "waiting" then take one entry for all kinds, or one for
+// each, in the same order and separated by ";":
+//
+//   night Quiet | odds 6
+//   night Match day
+//   stop Stadium | off 10% | waiting 0 1 ; 9:25% 14:75%
+//
+// Pooled counts from past nights treat the queues as unrelated, and can
+// understate the number stranded. Enter each past night as its own kind instead:
+//
+//   night 2 May
+//   night 9 May
+//   stop Depot | off 0   | waiting 3 ; 21
+//   stop Mill  | off 10% | waiting 5 ; 26
 data Options {
   route: cli.FileOrDash,
   exact: Bool,   // print fractions in lowest terms, and round nothing

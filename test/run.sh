@@ -32,6 +32,15 @@ expect_text err 'no such file or folder'
 
 expect_exit 0 "$PROGRAM" --help
 expect_text out usage
+expect_text out 'each past night as its own kind'
+expect_text out 'understate the number stranded'
+
+printf 'capacity 2\nnight Quiet\nnight Fête\nstop Depot | off 0 | waiting 1;3\n' > route
+expect_exit 0 "$PROGRAM" --night Fête route
+expect_text out 'Night: Fête'
+expect_exit 2 "$PROGRAM" --night Monday route
+expect_text err Monday
+[ ! -s out ]
 
 expect_exit 2 "$PROGRAM" --exact
 expect_text err ROUTE
