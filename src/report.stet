@@ -45,7 +45,6 @@ pub fn write(calendar: Calendar, precision: Precision) -> Text {
     forecast.total(alone.overall.tallies, :left),
     truly_stranded,
   )
-  prove stranded_alone.is_zero() == (truly_stranded.above == 0)
   var placed: Plan? = none
   if stranded_alone.is_zero() {
     paragraphs.push("Nobody is ever left behind, so no relief bus is needed.\n")

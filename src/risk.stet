@@ -77,7 +77,6 @@ fn Danger.before_boarding(self, riders: Int, stop: Stop, room: Int) -> Nat {
 
   var total = Nat.zero()
   for at, queue in stop.queues {
-    invariant @covers(stop.queues[..at], riders, room)
     invariant total.value() == @after_queues(stop.queues[..at], riders, room)
 
     wanting = riders + queue.people

@@ -246,7 +246,6 @@ fn Draft.finish(self) -> Calendar {
   }
 
   prove kinds.map(kind => kind.odds) == odds
-  prove are_kinds_of(kinds, @kinds)
   Calendar { kinds }
 }
 

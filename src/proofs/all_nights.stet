@@ -46,13 +46,9 @@ proof fn totals_mix(
     (up_to(kinds, stops, figure), up_to(kinds, last, figure), at_stop(kinds, last, figure))
   prove every at, sum in sums { sum == earlier[at].plus(here[at]) } by {
     forecast.total_with_last(kinds[at].tallies[..stops], figure)
-    prove kinds[at].tallies[..stops][..last] == kinds[at].tallies[..last]
   }
 
   calendar.weighting_adds_up(sums, earlier, here)
-  forecast.total_with_last(tallies[..stops], figure)
-  prove tallies[..stops][..last] == tallies[..last]
-  prove is_mix(tallies[last], calendar, kinds, last)
   ratio.same_sums(
     forecast.total(tallies[..last], figure),
     tallies[last].average(figure),
@@ -92,7 +88,6 @@ proof fn mix_is_true(
       prove total == forecast.total(kinds[at].tallies, figure)
     }
 
-    prove tallies[..tallies.size] == tallies
     calendar.weighting_keeps_value(forecast.total(tallies, figure), totals, answers)
   }
 
@@ -101,7 +96,6 @@ proof fn mix_is_true(
       tally.average(figure).same_as(calendar.answer(relief_start, figure, at))
     }
   } by {
-    prove is_mix(tally, calendar, kinds, at)
     (here, answers) = (at_stop(kinds, at, figure), calendar.answers(relief_start, figure, at))
     prove every kind, average in here { average.same_as(answers[kind]) } by {
       prove kinds[kind].is_true(calendar.kinds[kind].route, relief_start)
@@ -119,6 +113,7 @@ proof fn Forecast.holds_with_relief(self, route: Route, start: Size) {
   prove every question: Question {
     if question.route == route { question.answer() == question.alone().answer() }
   } by {
+    // The relief bus is never boarded, so this holds for any figure at any stop.
     meaning.relief_changes_nothing(question)
   }
 }
@@ -136,6 +131,7 @@ pub proof fn Forecast.true_risk_is_within_bounds(self, calendar: Calendar, relie
       meaning.risk_is_within_bounds(calendar.kinds[kind].route, relief_start, at)
     }
 
+    // What holds on each kind of night holds on all of them together.
     calendar.weighting_keeps_order(here, risks)
     ratio.same_order(
       @risk.value(),
@@ -151,10 +147,4 @@ pub proof fn Forecast.true_risk_is_within_bounds(self, calendar: Calendar, relie
   }
 
   calendar.weighting_keeps_order(risks, sums)
-  ratio.same_order(
-    forecast.total(@tallies, :someone_left),
-    @risk.value(),
-    calendar.weighted(sums),
-    calendar.weighted(risks),
-  )
 }

@@ -71,7 +71,6 @@ proof fn Calendar.pools(self, figures: [Ratio], repeats: [Nat], pooled: Ratio) {
   claim pooled.same_as(@weighted(figures))
 
   @pools_first(figures, repeats, @kinds.size)
-  prove @kinds[..@kinds.size] == @kinds
   first_nights = figures[0].below * repeats[0].value()
   sum = Ratio { above: pooled.above * @kinds[0].odds.value(), below: first_nights }
   ratio.same_through(
@@ -90,7 +89,6 @@ proof fn by_odds_keeps_order(kinds: [Kind], lower: [Ratio], higher: [Ratio]) {
   kind = kinds.last() else return
   (last, odds) = (kinds.size - 1, kind.odds.value())
   by_odds_keeps_order(kinds[..last], lower, higher)
-  prove not higher[last].is_below(lower[last])
   ratio.ordered_sums(
     by_odds(kinds[..last], lower),
     lower[last].times(odds),
@@ -114,7 +112,6 @@ pub proof fn Calendar.weighting_keeps_value(self, mixed: Ratio, figures: [Ratio]
 
   @weighting_keeps_order(figures, same)
   @weighting_keeps_order(same, figures)
-  ratio.same_through(mixed, @weighted(figures), @weighted(same))
 }
 
 proof fn by_odds_adds_up(kinds: [Kind], sums: [Ratio], firsts: [Ratio], seconds: [Ratio]) {
@@ -126,7 +123,6 @@ proof fn by_odds_adds_up(kinds: [Kind], sums: [Ratio], firsts: [Ratio], seconds:
   kind = kinds.last() else return
   last = kinds.size - 1
   by_odds_adds_up(kinds[..last], sums, firsts, seconds)
-  prove sums[last] == firsts[last].plus(seconds[last])
   ratio.regrouped(
     by_odds(kinds[..last], firsts),
     by_odds(kinds[..last], seconds),

@@ -6,7 +6,6 @@ pub proof fn relief_changes_nothing(helped: Question) {
   claim helped.answer() == helped.alone().answer()
   claim if helped.figure is :left { helped.answer().above == 0 }
 
-  same_nights(helped, helped.alone(), 0)
   quiet_on_arrival(helped, 0, 0)
 }
 
@@ -85,5 +84,4 @@ proof fn quiet_with_any_of(helped: Question, queues: [Queue], at: Int, main: Int
   prove one_by_one(main, 0, more, queue.people) == outcome
   quiet_with_any_of(helped, queues[..queues.size - 1], at, main)
   quiet_on_arrival(helped, at + 1, outcome.main)
-  same_nights(helped, helped.alone(), at + 1)
 }

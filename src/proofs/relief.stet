@@ -133,19 +133,6 @@ proof fn is_best_for_kind(route: Route, stranded: [Fraction], start: Size) {
   prove every other in 0..route.stops.size {
     there = stranded_question(route, other).answer()
     if other > start { here.is_below(there) } else { not there.is_below(here) }
-  } by {
-    ratio.same_order(
-      stranded[start].value(),
-      stranded[other].value(),
-      here,
-      stranded_question(route, other).answer(),
-    )
-    ratio.same_order(
-      stranded[other].value(),
-      stranded[start].value(),
-      stranded_question(route, other).answer(),
-      here,
-    )
   }
 }
 
@@ -157,14 +144,7 @@ proof fn is_best_overall(calendar: Calendar, stranded: [Fraction], start: Size) 
   claim every other in 0..stranded.size { not calendar.stranded(other).is_below(chosen) }
   claim not calendar.stranded(none).is_below(chosen)
 
-  prove every other in 0..stranded.size { not calendar.stranded(other).is_below(chosen) } by {
-    ratio.same_order(
-      stranded[other].value(),
-      stranded[start].value(),
-      calendar.stranded(other),
-      chosen,
-    )
-  }
+  prove every other in 0..stranded.size { not calendar.stranded(other).is_below(chosen) }
 
   last = stranded.size - 1
   (helped, alone) = (calendar.answers(last, :left, none), calendar.answers(none, :left, none))

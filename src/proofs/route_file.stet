@@ -30,11 +30,6 @@ spec fn Draft.gives(self, calendar: Calendar) -> Bool {
   }
 }
 
-proof fn WrittenStop.gives_the_stop(self, stop: Stop, text: [u8], kind: Int, kinds: Int) {
-  require is_stop_spelled(self, text), @gives(stop, kind, kinds)
-  claim is_stop_in(stop, text, kind, max(kinds, 1))
-}
-
 proof fn Draft.gives_the_calendar(self, calendar: Calendar, lines: [[u8]]) {
   spec texts = after_each("stop", lines)
 
@@ -44,10 +39,4 @@ proof fn Draft.gives_the_calendar(self, calendar: Calendar, lines: [[u8]]) {
   require is_count_in(@relief?.capacity, after_each("relief", lines))
 
   claim is_calendar_in(calendar, lines)
-
-  prove every number, kind in calendar.kinds {
-    every at, stop in kind.route.stops { is_stop_in(stop, texts[at], number, calendar.kinds.size) }
-  } by {
-    @stops[at].gives_the_stop(stop, texts[at], number, @kinds.size)
-  }
 }

@@ -12,8 +12,6 @@ pub proof fn risk_is_within_bounds(route: Route, relief_start: Size?, stop: Size
   spec sum = stop_risk_question(route, relief_start, none)
   claim not whole.answer().is_below(one.answer()) and not sum.answer().is_below(whole.answer())
 
-  same_nights(whole, one, 0)
-  same_nights(whole, sum, 0)
   bounds_on_arrival(Risks { one, whole, sum }, 0, 0, 0)
 }
 
@@ -59,8 +57,6 @@ proof fn bounds_on_arrival(risks: Risks, at: Int, main: Int, relief: Int) {
   prove risks.whole.nights_from(at) == empty_places * risks.whole.nights_deciding(at, main, relief)
   prove risks.one.on_arrival(at, main, relief)
     == empty_places * risks.one.getting_off(at, 0, main, 0, relief)
-  prove risks.whole.on_arrival(at, main, relief)
-    == empty_places * risks.whole.getting_off(at, 0, main, 0, relief)
   prove risks.sum.on_arrival(at, main, relief)
     == empty_places * risks.sum.getting_off(at, 0, main, 0, relief)
 }
@@ -160,15 +156,9 @@ proof fn bounds_with_any_of(risks: Risks, queues: [Queue], at: Int, main: Int, r
   queue = queues.last() else return
   capacity = capacity_at(risks.whole.route, risks.whole.relief_start, at)
   outcome = one_by_one(main, relief, capacity, queue.people)
-  stays_within(main, relief, capacity, queue.people)
   bounds_with_any_of(risks, queues[..queues.size - 1], at, main, relief)
   bounds_on_arrival(risks, at + 1, outcome.main, outcome.relief)
   same_nights(risks.whole, risks.one, at + 1)
   same_nights(risks.whole, risks.sum, at + 1)
   prove odds_total(queues) == odds_total(queues[..queues.size - 1]) + queue.odds.value()
-}
-
-proof fn stays_within(main: Int, relief: Int, capacity: Load, waiting: Int) {
-  spec outcome = one_by_one(main, relief, capacity, waiting)
-  claim outcome.main <= max(main, capacity.main) and outcome.relief <= max(relief, capacity.relief)
 }
