@@ -130,9 +130,9 @@ leaves anyone on them. If no relief bus is placed, the last three columns are le
 `--night NAME` checks the whole route, and then prints the report as if every night were of that
 kind.
 
-The exit code is 1 for a mistake in the route, 2 for a wrong command line, a `--night` that isn't one
-of the route's kinds or a file that can't be read, and 3 if the report can't be written. It's 141 if
-the report's reader closes the pipe, and 102 if memory runs out.
+The exit code is 1 for a mistake in the route, 2 for a wrong command line, a `--night` that isn't
+one of the route's kinds or a file that can't be read, and 3 if the report can't be written. It's
+141 if the report's reader closes the pipe, and 102 if memory runs out.
 
 Exact fractions get longer at every stop. On four cores, 30 stops with buses of 60 and 16 take a
 second, and 80 stops with buses of 100 and 40 take 35 seconds and 190 MB. Each entry after
