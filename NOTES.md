@@ -1,7 +1,10 @@
 # Notes
 
 ## Open questions
-None.
+- How should `--csv` write a real risk below 0.00005? Rounding to four places gives `0.0000`, which
+  breaks rule 4, and the report's `<0.01%` isn't a number. For now it's `0.0001`.
+- Should `--csv` mark a name that a spreadsheet would run as a formula, such as `=1+1`, or take for
+  a date? The ticket says that a name is written as the report shows it, so for now it isn't marked.
 
 ## Rules that must always hold
 1. No bus ever carries more people than its capacity.
@@ -16,6 +19,9 @@ None.
    shares. So a route without `night` lines has the figures of its one kind.
 8. The whole route's risk is the exact chance that at least one person is left somewhere that night.
    It's never below any stop's risk, nor above their sum.
+9. Every line of the `--csv` table has eight fields, and every figure in it is a plain decimal,
+   which a spreadsheet reads as a number.
+10. The `--csv` table comes from the same forecast and the same start as the report.
 
 ## Other rules
 - Each bus is empty when it reaches its first stop, and runs from there to the end of the route.
@@ -27,7 +33,9 @@ None.
 - The relief bus picks up only those whom the night bus refused. Nobody arrives or gives up between
   the two, and nobody who is left walks on to another stop.
 - Figures are rounded only when they're printed, each by itself, with a half going up. So rounded
-  columns may not add up in the last digit. A risk that's just short of certain is `>99.99%`.
+  columns may not add up in the last digit. A risk that's just short of certain is `>99.99%` in the
+  report, and `1.0000` with `--csv`. There a tiny average is `0.0000`, even if its risk isn't.
+- `--csv` with `--exact` is refused before the route is read.
 - If stops tie for the highest risk, the first is named.
 - If the night bus alone never leaves anyone on any kind of night, the report says so, and places no
   relief bus.
