@@ -2,6 +2,7 @@
 import unicode
 import ./all_nights { Forecast, Forecasts }
 import ./calendar { Calendar, Kind }
+import ./findings { Findings }
 import ./forecast { Totals }
 import ./fraction { Fraction, is_written_exactly, is_written_rounded, nat }
 import ./ratio { Ratio }
@@ -32,30 +33,21 @@ pub fn write(calendar: Calendar, precision: Precision) -> Text {
   }
 
   route = calendar.layout()
-  alone = all_nights.without_relief(calendar)
+  Findings { alone, stranded_alone, placed } = Findings.of(calendar)
   var paragraphs: List<Text> = [
     "The night bus alone, with room for {route.capacity.main}\n",
     stops_table(route, alone.overall, precision),
     "Risk is the chance that someone is left. The rest are people on an average night.\n",
   ]
 
-  stranded_alone = forecast.stranded(alone.overall.tallies)
-  proof ratio.same_through(
-    stranded_alone.value(),
-    forecast.total(alone.overall.tallies, :left),
-    truly_stranded,
-  )
-  var placed: Plan? = none
   if stranded_alone.is_zero() {
     paragraphs.push("Nobody is ever left behind, so no relief bus is needed.\n")
-  } else if route.capacity.relief == 0 {
+  } else if placed is some(plan) {
     paragraphs.push(worst_stop(route, alone.overall, precision))
-    paragraphs.push("No relief bus was tried, since its capacity is 0.\n")
+    paragraphs.append(relief_paragraphs(route, plan, stranded_alone, precision))
   } else {
     paragraphs.push(worst_stop(route, alone.overall, precision))
-    plan = relief.plan(calendar, alone)
-    paragraphs.append(relief_paragraphs(route, plan, stranded_alone, precision))
-    placed = plan
+    paragraphs.push("No relief bus was tried, since its capacity is 0.\n")
   }
 
   if calendar.names_kinds() {

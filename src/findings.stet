@@ -1,0 +1,38 @@
+// All that's worked out about a route, before any of it is written down.
+import ./all_nights { Forecasts }
+import ./calendar { Calendar }
+import ./forecast
+import ./fraction { Fraction }
+import ./ratio
+import ./relief { Plan }
+
+pub data Findings {
+  alone: Forecasts,
+  stranded_alone: Fraction,
+  placed: Plan?,  // none if no relief bus is placed
+}
+
+// The figures are those with no relief bus, and with one from the chosen start. It's placed just
+// when it has room, and someone can be left.
+pub spec fn Findings.are_true(self, calendar: Calendar) -> Bool {
+  truly_stranded = calendar.stranded(none)
+  @alone.are_true(calendar, none)
+    and @stranded_alone.value().same_as(truly_stranded)
+    and (@placed is none) == (truly_stranded.above == 0 or calendar.layout().capacity.relief == 0)
+    and if @placed is some(plan) { plan.forecasts.are_true(calendar, plan.start) } else { true }
+}
+
+pub fn Findings.of(calendar: Calendar) -> Findings {
+  claim result.are_true(calendar)
+
+  alone = all_nights.without_relief(calendar)
+  stranded_alone = forecast.stranded(alone.overall.tallies)
+  proof ratio.same_through(
+    stranded_alone.value(),
+    forecast.total(alone.overall.tallies, :left),
+    calendar.stranded(none),
+  )
+  can_help = not stranded_alone.is_zero() and calendar.layout().capacity.relief > 0
+  placed: Plan? = if can_help { relief.plan(calendar, alone) } else { none }
+  Findings { alone, stranded_alone, placed }
+}
