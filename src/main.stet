@@ -1,9 +1,11 @@
-// night-stop [--exact] [--night NAME] ROUTE
+// night-stop [--exact | --csv] [--night NAME] ROUTE
 import cli
 import io
 import system
+import ./calendar { Calendar }
 import ./report
 import ./route_file
+import ./spreadsheet
 
 // Finds the chance that a night bus leaves someone behind at each stop, and
 // where a smaller relief bus should join the route.
@@ -36,8 +38,11 @@ import ./route_file
 data Options {
   route: cli.FileOrDash,
   exact: Bool,   // print fractions in lowest terms, and round nothing
+  csv: Bool,     // print just the stops, as a table for a spreadsheet
   night: Text?,  // report on just this kind of night
 }
+  where not (csv and exact),
+    "--csv can't be used with --exact, since a spreadsheet takes fractions for dates"
 
 Options is cli.Cli { route as "ROUTE", night as "--night NAME" }
 
@@ -64,7 +69,13 @@ fn main() -> u8 {
   output = if options.night is some(name) {
     kind = calendar.kind_named(name)
       else return Failure.unknown_kind.report("the route has no kind of night called \"{name}\"")
-    report.write_kind(kind, precision)
+    if options.csv {
+      spreadsheet.write(Calendar.of_one_kind(kind.route))
+    } else {
+      report.write_kind(kind, precision)
+    }
+  } else if options.csv {
+    spreadsheet.write(calendar)
   } else {
     report.write(calendar, precision)
   }

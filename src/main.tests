@@ -354,3 +354,118 @@ test "--night takes only the exact name of one of the route's kinds" with scenar
     }
   })
 }
+
+test "--csv prints a table of the stops, and nothing else" with scenarios {
+  route = """
+    capacity 4
+    relief 1
+    stop Depot | off 0 | waiting 1 2
+    stop Mill | off 0 | waiting 2 5
+    """
+  expected = """
+    Stop,Name,Risk,Waiting,Left,Risk with relief,Left with relief,Relief joins
+    1,Depot,0.0000,1.5000,0.0000,0.0000,0.0000,
+    2,Mill,0.5000,3.5000,1.2500,0.5000,0.7500,here
+    ,Whole route,0.5000,5.0000,1.2500,0.5000,0.7500,
+
+    """
+  with_tool(() => {
+    write_file("night.route", route)
+    expect run_command("--csv night.route") == CommandResult { stdout: expected }
+  })
+}
+
+test "--csv quotes names, rounds a half up, and leaves fields empty if relief is 0" with scenarios {
+  route = """
+    capacity 3
+    relief 0
+    stop Mill, East | off 0 | waiting 1:31 4:1
+    stop The "Bell" | off 1/3 | waiting 0 2
+    stop Moor End | off 100% | waiting 5
+    """
+  expected = """
+    Stop,Name,Risk,Waiting,Left,Risk with relief,Left with relief,Relief joins
+    1,"Mill, East",0.0313,1.0938,0.0313,,,
+    2,"The ""Bell\"\"\",0.0116,1.0000,0.0162,,,
+    3,Moor End,1.0000,5.0000,2.0000,,,
+    ,Whole route,1.0000,7.0938,2.0475,,,
+
+    """
+  with_tool(() => {
+    expect run_command("--csv -", input: route) == CommandResult { stdout: expected }
+  })
+}
+
+test "--csv leaves those fields empty if nobody is ever left" with scenarios {
+  route = """
+    capacity 10
+    stop Depot | off 0 | waiting 0 1 1
+    stop Mill | off 50% | waiting 2 8
+    """
+  expected = """
+    Stop,Name,Risk,Waiting,Left,Risk with relief,Left with relief,Relief joins
+    1,Depot,0.0000,0.6667,0.0000,,,
+    2,Mill,0.0000,5.0000,0.0000,,,
+    ,Whole route,0.0000,5.6667,0.0000,,,
+
+    """
+  with_tool(() => {
+    write_file("night.route", route)
+    expect run_command("--csv night.route") == CommandResult { stdout: expected }
+  })
+}
+
+test "--csv covers all nights together, or one kind with --night" with scenarios {
+  route = """
+    capacity 4
+    relief 2
+    night Quiet | odds 3
+    night Friday
+    night Match day
+    stop Depot | off 0 | waiting 1 ; 2 ; 3 7
+    stop Stadium | off 1/2 | waiting 0 1 ; 1 2 ; 4
+    stop Old Town | off 0 | waiting 1 ; 1 4 ; 0 1
+    """
+  all_nights = """
+    Stop,Name,Risk,Waiting,Left,Risk with relief,Left with relief,Relief joins
+    1,Depot,0.1000,2.0000,0.3000,0.1000,0.1000,here
+    2,Stadium,0.1813,1.4000,0.3500,0.0781,0.1250,
+    3,Old Town,0.2125,1.2000,0.3625,0.1195,0.1320,
+    ,Whole route,0.3063,4.6000,1.0125,0.1813,0.3570,
+
+    """
+  friday = """
+    Stop,Name,Risk,Waiting,Left,Risk with relief,Left with relief,Relief joins
+    1,Depot,0.0000,2.0000,0.0000,0.0000,0.0000,
+    2,Stadium,0.0000,1.5000,0.0000,0.0000,0.0000,
+    3,Old Town,0.5625,2.5000,1.3125,0.2500,0.3125,here
+    ,Whole route,0.5625,6.0000,1.3125,0.2500,0.3125,
+
+    """
+  with_tool(() => {
+    expect run_command("--csv -", input: route) == CommandResult { stdout: all_nights }
+    expect run_command("--csv --night Friday -", input: route) == CommandResult { stdout: friday }
+  })
+}
+
+test "--csv with --exact is refused, before the route is read" with scenarios {
+  with_tool(() => {
+    write_file("night.route", "capacity 4\nstop Depot | off 0 | waiting 1 6\n")
+    for arguments in ["--csv --exact night.route", "--exact --csv missing"] {
+      refusal = run_command(arguments)
+      expect refusal.exit_code == 2 and refusal.stdout == ""
+      expect refusal.stderr.contains("--csv can't be used with --exact")
+    }
+  })
+}
+
+test "other failures are the same with --csv, and print no table" with scenarios {
+  wrong = "capacity 4\nstop Depot | off 0 | waiting 1 6\nstop Mill | off 120% | waiting 2\n"
+  (arguments, exit_code, mention) =
+    each(("-", 1, "line 3"), ("missing", 2, "missing"), ("--night Monday route", 2, "Monday"))
+  with_tool(() => {
+    stderr = run_command(arguments, input: wrong).stderr
+    expect stderr.contains(mention)
+    expect run_command("--csv {arguments}", input: wrong) == CommandResult { exit_code, stderr }
+  })
+}

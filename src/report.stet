@@ -191,7 +191,7 @@ spec fn is_first_of_highest(risks: [Ratio], at: Int) -> Bool {
 fn stop_label(route: Route, at: Size) -> Text { "stop {at + 1}, {printable(route.stops[at].name)}" }
 
 // A table of one cell makes a name safe to print in just the way that the others do.
-fn printable(name: Text) -> Text { unicode.format_table([[name]], []).trim_end() }
+pub fn printable(name: Text) -> Text { unicode.format_table([[name]], []).trim_end() }
 
 // The second column has names, and the others have numbers.
 fn aligned(rows: [List<Text>]) -> Text {
