@@ -164,6 +164,13 @@ pub fn Ratio.exact(self) -> Text {
   if @below == whole(1) { "{@above}" } else { "{@above}/{@below}" }
 }
 
+// The nearest decimal with four places. A half goes up.
+pub fn Ratio.four_places(self) -> Text {
+  scaled = @times(Ratio { above: whole(10_000) }).plus(ratio(whole(1), whole(2)))
+  units = "{divided(scaled.above, scaled.below)}".to_int() else panic("a small route's figures fit")
+  "{units / 10_000}.{(units % 10_000).zero_pad(4)}"
+}
+
 // How a night could stand so far, and what happened at its latest stop.
 data Night {
   loads: [Int; 2] = [0, 0],
@@ -307,4 +314,9 @@ fn weighted(kinds: [(Ratio, List<Figures>)], figure: fn([Figures]) -> Ratio) -> 
 
 pub fn SmallCalendar.stranded(self, relief_start: Size?) -> Ratio {
   total_left(@play(relief_start))
+}
+
+pub fn last_of_fewest(stranded: [Ratio]) -> Size {
+  stranded.find_last_where(people => not stranded.any(other => other.is_below(people)))
+    else panic("some start is the best")
 }

@@ -94,11 +94,6 @@ fn modeled_starts(stranded: [model.Ratio], best: Size, alone: model.Ratio) -> Li
   rows
 }
 
-fn last_of_fewest(stranded: [model.Ratio]) -> Size {
-  stranded.find_last_where(people => not stranded.any(other => other.is_below(people)))
-    else panic("some start is the best")
-}
-
 // The table of kinds, or no table if the route names none.
 fn modeled_kinds(small: SmallCalendar, relief_start: Size?) -> List<List<Text>> {
   if small.kinds.is_empty() { return [] }
@@ -122,7 +117,7 @@ fn modeled_kind(stops: [Figures]) -> Text {
 
 fn modeled_own_start(route: SmallRoute) -> Text {
   if route.stranded(none).above.is_zero() { return "none" }
-  "{last_of_fewest(List.filled_by(route.stops.size, start => route.stranded(start))) + 1}"
+  "{model.last_of_fewest(List.filled_by(route.stops.size, start => route.stranded(start))) + 1}"
 }
 
 // The claims stop at the figures, so this checks that each is printed in its own place.
@@ -147,7 +142,7 @@ fn expect_modeled_report(small: SmallCalendar) {
   }
 
   stranded = List.filled_by(small.route.stops.size, start => small.stranded(start))
-  best = last_of_fewest(stranded)
+  best = model.last_of_fewest(stranded)
   expect stranded[best].is_below(stranded_alone)  // The report says that it "cuts" the average.
   expect printed_tables(report)
     == [

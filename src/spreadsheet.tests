@@ -1,4 +1,5 @@
 import csv
+import ./model { Figures, SmallCalendar }
 import ./route_file
 
 // The lines after the heading.
@@ -46,4 +47,47 @@ test "whatever a name holds, its line has eight fields" (name: Text) {
   rows = csv.rows(written, ',')
   expect written.count("\n") == 3 and rows.map(row => row.size) == [8, 8, 8]
   expect report.write(calendar, :rounded).contains("should join at stop 1, {rows[1][1]}.\n")
+}
+
+fn modeled_risk(risk: model.Ratio) -> Text {
+  if risk.above.is_zero() or risk.four_places() != "0.0000" { risk.four_places() } else { "0.0001" }
+}
+
+// Risk, Waiting and Left, at each stop and then for the whole route.
+fn modeled_figures(stops: [Figures]) -> List<[Text; 3]> {
+  var figures = List<[Text; 3]>(), waiting = model.Ratio {}
+  for stop in stops {
+    figures.push([modeled_risk(stop.risk), stop.waiting.four_places(), stop.left.four_places()])
+    waiting = waiting.plus(stop.waiting)
+  }
+
+  (risk, left) = (model.whole_risk(stops), model.total_left(stops))
+  figures.push([modeled_risk(risk), waiting.four_places(), left.four_places()])
+  figures
+}
+
+fn modeled_start(small: SmallCalendar) -> Size? {
+  if small.stranded(none).above.is_zero() or small.route.relief_capacity() == 0 { return none }
+  model.last_of_fewest(List.filled_by(small.route.stops.size, start => small.stranded(start)))
+}
+
+fn expect_modeled_table(small: SmallCalendar) {
+  start = modeled_start(small)
+  both = modeled_figures(small.play(start))
+  var expected = List<Text>()
+  for at, alone in modeled_figures(small.play(none)) {
+    label = if at < small.route.stops.size { "{at + 1},S{at + 1}" } else { ",Whole route" }
+    relief = if start is none { "," } else { "{both[at][0]},{both[at][2]}" }
+    expected.push("{label},{alone.join(",")},{relief},{if start == at { "here" } else { "" }}")
+  }
+
+  expect table_of(small.file()) == expected
+}
+
+test "the table has the model's figures and start, line by line" (small: SmallCalendar) {
+  expect_modeled_table(small)
+}
+
+test "so does the table for kinds that would each choose a different start" {
+  expect_modeled_table(model.varied_calendar())
 }

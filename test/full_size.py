@@ -3,7 +3,9 @@
 
 It checks that the printed fractions balance exactly, and that they agree with a plain forecast in
 floats, which uses the binomial formula and follows both buses from each start that it tries.
+The --csv table has to have those same fractions, rounded, and the same start.
 """
+import csv
 import os
 import re
 import subprocess
@@ -85,6 +87,32 @@ def check_whole_risk(printed, stops, relief_start):
     assert isclose(printed, sum(stop[0] for stop in forecast(relief_start, ends_when_left=True)))
 
 
+def people_field(average):
+    units = int(Fraction(average) * 10_000 + Fraction(1, 2))
+    return f"{units // 10_000}.{units % 10_000:04}"
+
+
+def risk_field(risk):
+    return people_field(max(Fraction(risk), Fraction(1, 10_000)) if Fraction(risk) else 0)
+
+
+def with_whole_route(stops, whole_risk):
+    """Returns the fields for Risk, Waiting and Left, at each stop and then for the whole route."""
+    rows = [(risk, Fraction(waiting), Fraction(left)) for risk, waiting, _, left, *_ in stops]
+    rows.append((whole_risk, sum(row[1] for row in rows), sum(row[2] for row in rows)))
+    return [[risk_field(risk), *map(people_field, averages)] for risk, *averages in rows]
+
+
+def check_csv(alone, both, best):
+    command = [os.environ["PROGRAM"], "--csv", "-"]
+    printed = subprocess.check_output(command, input=route_file(), text=True)
+    labels = [[str(at + 1), "Somewhere"] for at in range(len(STOPS))] + [["", "Whole route"]]
+    assert list(csv.reader(printed.splitlines()))[1:] == [
+        label + alone[at] + [both[at][0], both[at][2], "here" if at == best else ""]
+        for at, label in enumerate(labels)
+    ]
+
+
 (alone, starts, both), (risk_alone, risk_with_relief) = printed_tables()
 stranded = [Fraction(cells[0]) for cells in starts]
 [best] = [at for at, cells in enumerate(starts) if cells[-1] == "here"]
@@ -96,3 +124,5 @@ check_whole_risk(risk_alone, alone, len(STOPS))
 check_whole_risk(risk_with_relief, both, best)
 for start in (best, 20, 29):
     assert isclose(stranded[start], sum(left for _, _, _, left, _, _ in forecast(start))), start
+
+check_csv(with_whole_route(alone, risk_alone), with_whole_route(both, risk_with_relief), best)
