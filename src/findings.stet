@@ -19,8 +19,21 @@ pub spec fn Findings.are_true(self, calendar: Calendar) -> Bool {
   @alone.are_true(calendar, none)
     and @stranded_alone.value().same_as(truly_stranded)
     and (@placed is none) == (truly_stranded.above == 0 or calendar.layout().capacity.relief == 0)
-    and if @placed is some(plan) { plan.forecasts.are_true(calendar, plan.start) } else { true }
+    and if @placed is some(plan) { is_true_plan(plan, calendar) } else { true }
 }
+
+spec fn is_true_plan(plan: Plan, calendar: Calendar) -> Bool {
+  stops = calendar.layout().stops.size
+  fewest = calendar.stranded(plan.start)
+  plan.stranded.size == stops
+    and plan.start < stops
+    and plan.forecasts.are_true(calendar, plan.start)
+    and plan.fewest().value().same_as(fewest)
+    and every other in 0..stops { not calendar.stranded(other).is_below(fewest) }
+}
+
+// The index of the stop where the relief bus joins.
+pub fn Findings.start(self) -> Size? { @placed?.start }
 
 pub fn Findings.of(calendar: Calendar) -> Findings {
   claim result.are_true(calendar)
