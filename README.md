@@ -8,6 +8,7 @@ smaller relief bus should join the route.
     tmp/main --exact examples/saturday.route    # fractions in lowest terms, with no rounding
     tmp/main examples/match_day.route           # a route with kinds of night
     tmp/main --night Friday examples/match_day.route
+    tmp/main --csv examples/match_day.route > stops.csv    # a table for a spreadsheet
 
 ## The route
 This is examples/saturday.route. To read a route from standard input, name it as `-`.
@@ -130,6 +131,29 @@ leaves anyone on them. If no relief bus is placed, the last three columns are le
 `--night NAME` checks the whole route, and then prints the report as if every night were of that
 kind.
 
+## A table for a spreadsheet
+`--csv` prints one comma-separated table in place of the report. It's in UTF-8, and each line ends
+with a line feed. This one is for examples/match_day.route.
+
+    Stop,Name,Risk,Waiting,Left,Risk with relief,Left with relief,Relief joins
+    1,Depot,0.0000,1.0000,0.0000,0.0000,0.0000,
+    2,Stadium,0.1071,2.6786,0.3107,0.0000,0.0000,here
+    3,Old Town,0.0683,3.7857,0.2036,0.0274,0.0566,
+    4,Infirmary,0.1561,2.8571,0.3889,0.0475,0.0859,
+    ,Whole route,0.1943,10.3214,0.9032,0.0577,0.1425,
+
+- Risk, Waiting and Left are for the night bus alone. The next two are for both buses, from the
+  report's start, which is marked `here`. If no relief bus is placed, the last three are empty.
+- Figures are rounded to four places, with a half going up, and risks run from 0 to 1. A risk that's
+  real is never `0.0000`, so `0.0001` also stands for anything smaller, as `<0.01%` does in the
+  report.
+- A name is as the report shows it. If it holds a comma or a double quote, it goes in double quotes,
+  with each quote inside it doubled. A spreadsheet may run a name that starts with `=`, `+`, `-` or
+  `@` as a formula, so if someone else wrote the route, import the Name column as text.
+- The table covers all nights together, or just one kind with `--night`.
+- `--csv` with `--exact` is a wrong command line, since a spreadsheet takes fractions for dates.
+
+## Exit codes and speed
 The exit code is 1 for a mistake in the route, 2 for a wrong command line, a `--night` that isn't
 one of the route's kinds or a file that can't be read, and 3 if the report can't be written. It's
 141 if the report's reader closes the pipe, and 102 if memory runs out.
@@ -174,9 +198,13 @@ Proved, for every forecast that finishes:
 - Each count, chance and odds in a `stop` line is read as the number that's written. The
   whole-number odds keep those proportions, and only a queue with odds of 0 is dropped. A chance of
   getting off that's above 1 is refused, and so are chances of waiting that don't add up to 1.
-- Fractions are added, subtracted and compared exactly. A figure is written as an equal fraction, or
-  as the nearest decimal with a half going up. One that isn't 0 is never written as `0`, `0.000`,
-  `0%` or `0.00%`, and only a certainty is written as `100%`.
+- Fractions are added, subtracted and compared exactly. In the report, a figure is written as an
+  equal fraction, or as the nearest decimal with a half going up. One that isn't 0 is never written
+  as `0`, `0.000`, `0%` or `0.00%`, and only a certainty is written as `100%`.
+- The `--csv` table has a line of eight fields for each stop and for the whole route. Each figure is
+  the true one, in its own column, as a plain decimal rounded to four places. The exception is a
+  real risk below 0.0001, which is `0.0001`. The relief bus's fields are empty just when the report
+  would place none. Otherwise they're for the one start marked `here`, and no start strands fewer.
 
 Checked on every run:
 - Reducing a fraction uses the library's greatest common divisor, which isn't proved. The program
@@ -188,13 +216,16 @@ Checked on every run:
 Only tested:
 - The other refusals, such as that of an unusual line break or a repeated kind, and that a valid
   route is accepted.
-- That `--night` prints the report of just that kind.
-- That each figure is printed in its own row and column, the report's words and names, and the exit
-  codes.
+- That `--night` prints the report or the `--csv` table of just that kind.
+- That each of the report's figures is printed in its own row and column, its words and names, and
+  the exit codes.
+- The `--csv` table's stop numbers and names, and how its fields are quoted and joined into lines.
+  Also that it takes the same start as the report when several tie. Both get it from one function.
 - That a fraction's terms are the lowest.
 - That a forecast finishes, with no crash.
 
-The tests compare every row of the exact report with a separate model that goes person by person. It
-reaches 8 stops, 12 places, 5 queues a stop and 3 kinds, with chances written as ratios, percentages
-or decimals. On a route of 30 stops, the built program agrees with a forecast in floats. On one of
-24 stops, its figures for twelve kinds agree exactly with those of twelve separate routes.
+The tests compare every row of the exact report and of the `--csv` table with a separate model that
+goes person by person. It reaches 8 stops, 12 places, 5 queues a stop and 3 kinds, with chances
+written as ratios, percentages or decimals. On a route of 30 stops, the built program agrees with a
+forecast in floats, and its `--csv` table with its exact report. On one of 24 stops, its figures for
+twelve kinds agree exactly with those of twelve separate routes.

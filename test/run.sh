@@ -34,6 +34,7 @@ expect_exit 0 "$PROGRAM" --help
 expect_text out usage
 expect_text out 'each past night as its own kind'
 expect_text out 'understate the number stranded'
+expect_text out 'as a table for a spreadsheet'
 
 printf 'capacity 2\nnight Quiet\nnight Fête\nstop Depot | off 0 | waiting 1;3\n' > route
 expect_exit 0 "$PROGRAM" --night Fête route
