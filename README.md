@@ -166,62 +166,75 @@ an unrelated denominator, as 1/101 and 1/103 do, the fractions for all nights ar
 long. Then `--exact`, or a route of hundreds of stops, takes two or three times as long as that.
 
 ## What's proved, and what's tested
-src/meaning.stet says what each figure means, by going through every possible night one person at a
-time: each rider gets off or stays on, and only then does the queue board. The proofs compare the
-program with that, and src/calendar.stet says how the kinds of night are weighted. Their lemmas are
-in src/proofs/.
+The proofs compare the program with playing out every possible night, one person at a time. At each
+stop, each rider gets off or stays on, and only then does the queue board. Within a kind of night,
+every queue and every rider's choice is independent. That's all written in src/meaning.stet, and
+src/calendar.stet says how the kinds are weighted.
 
-Proved, for every forecast that finishes:
+The rules below are proved for every run that finishes. They stop short of the printed page:
+**putting the proved figures and stops into the report's tables and sentences is only tested,** and
+so is joining the `--csv` table's fields into lines.
+
+Proved about reading a route, if it's accepted:
+- It has a stop for each `stop` line, in order, and the capacities that are written. If `relief` is
+  left out, it's half the capacity, rounded down. Only comments and blank lines are skipped.
+- It has a kind for each `night` line, in order, with the name and odds that are written. The name
+  is everything before the `|`. So if you forget the `|`, `night Quiet odds 4` is a kind called
+  "Quiet odds 4", with odds of 1.
+- Each kind gets its own entry after `off` and `waiting`, or the only one. Any other number of
+  entries is refused.
+- Each count, chance and odds in a `stop` line is read as the number that's written. Only a queue
+  with odds of 0 is dropped.
+- A chance of getting off that's above 1 is refused. So are chances of waiting, or of kinds of
+  night, that don't add up to 1.
+
+Proved about the forecast, before any rounding:
 - Every risk and average, at each stop and for the whole route, is exactly the one from playing out
   every night. That holds with no relief bus, and with one that joins at any stop.
-- Every risk and average over all nights is exactly the kinds' own, weighted by their shares. With
-  one kind, as on a route without `night` lines, the weighting changes nothing.
-- The whole route's risk is never below any stop's, nor above their sum.
-- In the forecast, no bus leaves a stop with more people than the route gives it room for, and the
-  relief bus carries nobody before it joins.
-- Boarding leaves nobody while there's room. The relief bus only takes people when the night bus is
-  full.
+- Every risk and average over all nights is exactly the kinds' own, weighted by their shares. On a
+  route without `night` lines, the weighting changes nothing.
+- No bus leaves a stop with more people than its capacity, and the relief bus carries nobody before
+  it joins.
+- Nobody is left while there's room. The relief bus only takes people when the night bus is full.
 - Expected boardings plus expected people left equal expected people waiting, exactly, at every stop
-  and for the whole route. A stop's number waiting is the average of its own odds.
+  and for the whole route. A stop's number waiting is the average of the queues given for it.
 - After every stop, the chances of all the possible loads add up to exactly 1.
-- A stop's risk is never above 1, and is 0 just when the average number left there is 0.
-- The average for each of the relief bus's starts is its true one. The start that's chosen strands
-  the fewest, is the last of any that tie, and never strands more than having no relief bus,
-  all of that over all nights. A kind's own start is the last that strands the fewest on that kind.
-- Whenever the night bus alone can leave someone, a riskiest stop is picked, and the relief bus is
-  planned if it has any room. That stop has the highest risk, and is the first of any that tie.
-- A route that's accepted has a stop for each `stop` line, in order, and the capacities that are
-  written, with half for a relief bus that's left out. Only comments and blank lines are skipped.
-- It has a kind for each `night` line, in order, with that name and odds in the written proportions.
-  Each kind gets its own entry after `off` and `waiting`, or the only one. Any other number of
-  entries is refused, and so are kinds whose chances don't add up to 1.
-- Each count, chance and odds in a `stop` line is read as the number that's written. The
-  whole-number odds keep those proportions, and only a queue with odds of 0 is dropped. A chance of
-  getting off that's above 1 is refused, and so are chances of waiting that don't add up to 1.
-- Fractions are added, subtracted and compared exactly. In the report, a figure is written as an
-  equal fraction, or as the nearest decimal with a half going up. One that isn't 0 is never written
-  as `0`, `0.000`, `0%` or `0.00%`, and only a certainty is written as `100%`.
-- The `--csv` table has a line of eight fields for each stop and for the whole route. Each figure is
-  the true one, in its own column, as a plain decimal rounded to four places. The exception is a
-  real risk below 0.0001, which is `0.0001`. The relief bus's fields are empty just when the report
-  would place none. Otherwise they're for the one start marked `here`, and no start strands fewer.
+- A stop's risk is never above 1. It's 0 if and only if the average number left there is 0.
+- The whole route's risk is never below any stop's, nor above their sum.
 
-Checked on every run:
-- Reducing a fraction uses the library's greatest common divisor, which isn't proved. The program
-  checks that it divides both terms, and would stop if it didn't. The proofs about reading numbers,
-  weighting the kinds and writing exact fractions rest on that check.
+Proved about the advice:
+- If the night bus alone can leave someone, the stop with the highest risk is picked, or the first
+  of any that tie. A relief bus is then placed, unless its capacity is 0.
+- The average stranded is exact for each stop where the relief bus could join. The chosen start
+  strands the fewest over all nights, and is the last of any that tie. It never strands more than
+  having no relief bus.
+- A kind's own start is chosen in the same way, on that kind alone.
+
+Proved about writing figures:
+- The report writes a figure as an equal fraction, or as the nearest decimal with a half going up.
+  But rounding never makes it zero or a certainty: it's written as `<0.001`, `<0.01%` or `>99.99%`
+  instead.
+- The `--csv` table has eight fields for each stop and for the whole route. Each figure is the true
+  one, in its own field, as a plain decimal rounded to four places. A real risk below 0.0001 is
+  written as `0.0001`. Unlike the report, it can round a tiny average to `0.0000`, and a risk that
+  isn't quite certain to `1.0000`.
+- That table's relief fields are empty if and only if the report would place no relief bus.
+  Otherwise they're for the one start marked `here`, and no start strands fewer.
+
+Checked as the program runs, which would stop if a check failed:
+- Reducing a fraction uses the library's greatest common divisor, which isn't proved, so the program
+  checks that it divides both terms. The proofs about reading numbers, weighting the kinds and
+  writing exact fractions rest on that check.
 - The average for the chosen start is worked out twice, from each end of the route, and the two have
   to agree exactly.
 
-Only tested:
-- The other refusals, such as that of an unusual line break or a repeated kind, and that a valid
-  route is accepted.
-- That `--night` prints the report or the `--csv` table of just that kind.
-- That each of the report's figures is printed in its own row and column, its words and names, and
-  the exit codes.
-- The `--csv` table's stop numbers and names, and how its fields are quoted and joined into lines.
-  Also that it takes the same start as the report when several tie. Both get it from one function.
-- That a fraction's terms are the lowest.
+Also only tested:
+- That a valid route is accepted, and that other mistakes are refused, such as an unusual line break
+  or a repeated kind.
+- That `--exact`, `--csv` and `--night` give the output that they ask for, and the exit codes.
+- The stops' numbers and names as they're printed, and their quoting with `--csv`.
+- That `--csv` takes the same start as the report when several tie.
+- That a fraction is in its lowest terms.
 - That a forecast finishes, with no crash.
 
 The tests compare every row of the exact report and of the `--csv` table with a separate model that
