@@ -469,3 +469,29 @@ test "other failures are the same with --csv, and print no table" with scenarios
     expect run_command("--csv {arguments}", input: wrong) == CommandResult { exit_code, stderr }
   })
 }
+
+// Whichever output is asked for, the route gets this message and nothing else.
+fn expect_refusal(route: Str, kind: Str, message: Str) {
+  with_tool(() => {
+    write_file("night.route", route)
+    for format in ["", "--exact", "--csv"] {
+      for nights in ["", "--night '{kind}'"] {
+        expect run_command("{format} {nights} night.route")
+          == CommandResult { exit_code: 1, stderr: "night-stop: {message}\n" }
+      }
+    }
+  })
+}
+
+test "a forgotten ; is refused, even if the last night line comes after it" with scenarios {
+  route = """
+    capacity 10
+    night 2 May
+    stop Depot | off 0 | waiting 2 ; 8
+    stop Mill | off 0 | waiting 2\t8
+    night 9 May
+    """
+  message = `line 4: "waiting" has a number for each kind of night, but no ";". `
+    + `Write "2 ; 8" for each kind its own, or "2:1 8:1" for all kinds alike`
+  expect_refusal(route, "2 May", message)
+}
