@@ -352,6 +352,13 @@ spec fn is_stop_in(stop: Stop, text: [u8], kind: Int, kinds: Int) -> Bool {
     and is_off_in(stop.rider, off)
     and entry_of(entries_in("waiting", waiting_part), kind, kinds) is some(waiting)
     and is_waiting_in(stop.queues, waiting)
+    and (kinds < 2 or bare_counts_in(entries_in("waiting", waiting_part)) != kinds)
+}
+
+// How many numbers are waiting, if there's just one entry and it gives no odds, or else 0. As many
+// as there are kinds could be meant as one for each, so they're never pooled.
+spec fn bare_counts_in(entries: [[u8]]) -> Int {
+  if entries.size == 1 and not entries[0].has(':') { entries[0].word_list().size } else { 0 }
 }
 
 // There has to be one entry for all kinds, or one for each.

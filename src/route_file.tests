@@ -210,6 +210,33 @@ test "there's one entry for all kinds, or one for each" {
   }
 }
 
+table Gap   | text: Str {
+  semicolon | " ; "
+  space     | " "
+  tab       | "\t"
+}
+
+// For each night, its count, what's typed before that, and whether its line comes after the stop.
+type PastNights = List<(u8, Gap, Bool)> where 1 <= it.size <= 12
+
+test "a count for each night gives each its own, or is refused if any ; is lost" (
+  nights: PastNights,
+) {
+  var above = "capacity 4\n", row = "", below = ""
+  for at, (count, gap, is_below) in nights {
+    row.add(if at == 0 { "{count}" } else { "{gap.text}{count}" })
+    if is_below { below.add("night K{at}\n") } else { above.add("night K{at}\n") }
+  }
+
+  route = "{above}stop A | off 0 | waiting {row}\n{below}"
+  if nights[1..].all(night => night.1 is :semicolon) {
+    expect parse(route).kinds.map(kind => kind.route.stops[0].queues)
+      == nights.map(night => List.filled(1, Queue { people: night.0, odds: nat(1) }))
+  } else {
+    expect complaint(route).starts_with("line {above.lines().size + 1}: ")
+  }
+}
+
 test "the kinds' chances have to add up to exactly 1" {
   route = "capacity 4\nstop A | off 0 | waiting 1\nnight Quiet | odds 50%\nnight Busy"
   expect complaint("{route} | odds 40%")
