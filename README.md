@@ -63,7 +63,16 @@ If you have counts from past nights, enter each night as its own kind:
     stop Depot | off 0 | waiting 2 ; 8
     stop Mill  | off 0 | waiting 2 ; 8
 
-The night bus strands 3 people there on average. Pooled as `waiting 2 8`, the same counts say 1.5.
+The night bus strands 3 people there on average. Pooled as `waiting 2:1 8:1`, the same counts say
+1.5.
+
+### Slips that are refused
+These would give a believable but wrong answer. The message names the line, and shows what to write.
+
+- **A forgotten `;`.** With two or more kinds, `waiting` can't be just bare numbers, exactly as many
+  as there are kinds. For `2 8`, write `2 ; 8` to give each kind its own, or `2:1 8:1` for all kinds
+  alike. Any other count of bare numbers is valid, as is an entry with any `:` in it. So a pasted
+  row of the wrong length is still pooled.
 
 ## The report
 
@@ -182,7 +191,7 @@ Proved about reading a route, if it's accepted:
   is everything before the `|`. So if you forget the `|`, `night Quiet odds 4` is a kind called
   "Quiet odds 4", with odds of 1.
 - Each kind gets its own entry after `off` and `waiting`, or the only one. Any other number of
-  entries is refused.
+  entries is refused. With two or more kinds, so is a `waiting` that's just a bare number for each.
 - Each count, chance and odds in a `stop` line is read as the number that's written. Only a queue
   with odds of 0 is dropped.
 - A chance of getting off that's above 1 is refused. So are chances of waiting, or of kinds of

@@ -91,7 +91,7 @@ pub fn SmallCalendar.file(self) -> Text {
   for at in 0..@route.stops.size {
     stops = @each_kind().map(((_, route)) => route.stops[at])
     off = entries(stops.map(stop => stop.off_entry()))
-    waiting = entries(stops.map(stop => stop.waiting_entry()))
+    waiting = with_odds_if_needed(entries(stops.map(stop => stop.waiting_entry())), @kinds.size)
     text.add("stop S{at + 1} | off {off} | waiting {waiting}\n")
   }
 
@@ -101,6 +101,13 @@ pub fn SmallCalendar.file(self) -> Text {
 
 fn entries(by_kind: [Text]) -> Text {
   if by_kind.all(entry => entry == by_kind[0]) { by_kind[0] } else { by_kind.join(" ; ") }
+}
+
+// One entry for all kinds can't be just a bare number for each of them.
+fn with_odds_if_needed(waiting: Str, kinds: Size) -> Text {
+  words = waiting.words().list()
+  if kinds < 2 or words.size != kinds or waiting.has(';') or waiting.has(':') { return waiting }
+  words.map(people => "{people}:1").join(" ")
 }
 
 // Generated routes lean toward small ones. This has the most stops, places and queues, and both

@@ -33,6 +33,7 @@ pub type Problem =
   | wrong_total_of_kinds(Fraction)
   | empty_entry(Text)
   | wrong_entries(keyword: Text, entries: Size, kinds: Size)
+  | forgotten_semicolon(counts: List<Size>)
   | zero_capacity
   | relief_too_large
   | no_capacity
@@ -68,6 +69,12 @@ fn Problem.message(self) -> Text {
       "\"{keyword}\" has {entries} entries, but the route has {named}. "
         + "Give one entry, or one for each kind of night"
     }
+    :forgotten_semicolon(counts) => {
+      own = counts.map(count => "{count}").join(" ; ")
+      alike = counts.map(count => "{count}:1").join(" ")
+      "\"waiting\" has a number for each kind of night, but no \";\". "
+        + "Write \"{own}\" for each kind its own, or \"{alike}\" for all kinds alike"
+    }
     :zero_capacity => "the bus needs room for at least one rider"
     :relief_too_large => "the relief bus has to be smaller than the night bus"
     :no_capacity => "the route needs a line such as \"capacity 40\""
@@ -87,7 +94,13 @@ type Relief { capacity: Size, line_number: Int }
 type WrittenKind { name: Text, odds: WrittenOdds }
 
 // `off` and `waiting` each have one entry for all kinds of night, or should have one for each.
-type WrittenStop { name: Text, off: List<RiderOdds>, waiting: List<List<Queue>>, line_number: Int }
+type WrittenStop {
+  name: Text,
+  off: List<RiderOdds>,
+  waiting: List<List<Queue>>,
+  bare_counts: Size,  // how many numbers follow "waiting", or 0 if there's a ";" or a ":"
+  line_number: Int,
+}
 
 pub fn parse(text: Str) -> Calendar {
   claim if succeeds { is_calendar_in(result, text.lines()) }
@@ -267,6 +280,10 @@ fn Draft.route_on(self, kind: Size, capacity: Load) -> Route {
 fn WrittenStop.on(self, kind: Size, kinds: Size) -> Stop {
   claim if succeeds { @gives(result, kind, kinds) }
 
+  if kinds >= 2 and @bare_counts == kinds {
+    fail Problem.forgotten_semicolon(@waiting[0].map(queue => queue.people))
+  }
+
   Stop {
     name: @name,
     rider: @off[entry_for(kind, kinds, "off", @off.size)],
@@ -322,10 +339,12 @@ fn parse_stop(text: Str, line_number: Int) -> WrittenStop {
 
   off = parse_entries("off", off_part)
   waiting = parse_entries("waiting", waiting_part)
+  is_bare = waiting.size == 1 and not waiting[0].has(':')
   WrittenStop {
     name: name.trim(),
     off: off.map(entry => parse_off(entry)),
     waiting: waiting.map(entry => parse_waiting(entry)),
+    bare_counts: if is_bare { waiting[0].words().list().size } else { 0 },
     line_number,
   }
 }
@@ -338,6 +357,7 @@ spec fn is_stop_spelled(stop: WrittenStop, text: [u8]) -> Bool {
   stop.name.bytes == name.trim()
     and stop.off.size == off.size
     and (every at, rider in stop.off { is_off_in(rider, off[at]) })
+    and stop.bare_counts == bare_counts_in(waiting)
     and stop.waiting.size == waiting.size
     and every at, queues in stop.waiting { is_waiting_in(queues, waiting[at]) }
 }

@@ -237,6 +237,19 @@ test "a count for each night gives each its own, or is refused if any ; is lost"
   }
 }
 
+test "any other count of bare numbers is pooled, and so is an entry with any odds in it" {
+  (kinds, numbers, last_odds) = (each(0..5), each(1..5), each("", ":1", ":0 9", " 9:0"))
+  nights = List.filled_by(kinds, at => "night K{at}\n").join("")
+  row = List.filled_by(numbers, people => "{people}").join(" ")
+  route = "capacity 4\nstop A | off 0 | waiting {row}{last_odds}\n{nights}"
+  if kinds >= 2 and numbers == kinds and last_odds == "" {
+    expect parse(route) fails Mistake { problem: :forgotten_semicolon(_), line_number: some(2) }
+  } else {
+    pooled = plain_route("capacity 4\nstop A | off 0 | waiting {row}{last_odds}")
+    expect parse(route).kinds.all(kind => kind.route == pooled)
+  }
+}
+
 test "the kinds' chances have to add up to exactly 1" {
   route = "capacity 4\nstop A | off 0 | waiting 1\nnight Quiet | odds 50%\nnight Busy"
   expect complaint("{route} | odds 40%")

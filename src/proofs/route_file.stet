@@ -7,6 +7,7 @@ spec fn WrittenStop.gives(self, stop: Stop, kind: Int, kinds: Int) -> Bool {
     and @off.get(if @off.size == 1 { 0 } else { kind }) == stop.rider
     and (@waiting.size == 1 or @waiting.size == kinds)
     and @waiting.get(if @waiting.size == 1 { 0 } else { kind }) == stop.queues
+    and (kinds < 2 or @bare_counts != kinds)
 }
 
 spec fn Draft.gives_stops(self, stops: [Stop], kind: Int) -> Bool {
