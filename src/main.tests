@@ -495,3 +495,17 @@ test "a forgotten ; is refused, even if the last night line comes after it" with
     + `Write "2 ; 8" for each kind its own, or "2:1 8:1" for all kinds alike`
   expect_refusal(route, "2 May", message)
 }
+
+test "a forgotten | before odds is refused" with scenarios {
+  route = "capacity 10\nnight Quiet odds 4\nnight Busy\nstop Depot | off 0 | waiting 2 ; 15\n"
+  message = `line 2: a "|" goes before the odds, as in "night Quiet | odds 4". `
+    + `If it's all a name, write "night Quiet odds 4 | odds 1"`
+  expect_refusal(route, "Busy", message)
+}
+
+test "a forgotten | before a percentage is refused" with scenarios {
+  route = "capacity 10\nnight Busy\nnight Quiet 80%\nstop Depot | off 0 | waiting 15 ; 2\n"
+  message = `line 3: a "|" goes before the odds, as in "night Quiet | odds 80%". `
+    + `If it's all a name, write "night Quiet 80% | odds 1"`
+  expect_refusal(route, "Busy", message)
+}
