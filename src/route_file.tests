@@ -161,6 +161,47 @@ test "a kind's odds are 1 if they're left out, and its name is taken exactly" {
   expect kinds_of("night Friday | odds 6\nnight friday") == [("Friday", "6"), ("friday", "1")]
 }
 
+table NameWord | text: Str {
+  quiet        | "Quiet"
+  number       | "4"
+  date         | "2/5"
+  longer       | "oddsmakers"
+  joined       | "At-odds"
+  odds         | "odds"
+  percentage   | "50%"
+}
+
+table Space | text: Str {
+  one       | " "
+  two       | "  "
+  tab       | "\t"
+  no_break  | "\u{A0}"
+}
+
+type NameWords = List<NameWord> where 1 <= it.size <= 4
+
+test "without a |, a night line is a name, unless it has a % or the word odds" (
+  words: NameWords,
+  space: Space,
+) {
+  name = words.map(word => word.text).join(space.text)
+  if words.any(word => word is :odds | :percentage) {
+    expect kinds_of("night {name}") fails Mistake { line_number: some(3), .. }
+  } else {
+    expect kinds_of("night {name}") == [(name, "1")]
+  }
+
+  expect kinds_of("night {name} | odds 3") == [(name, "3")]
+}
+
+test "a kind's odds are never lost along with its |" (words: NameWords, space: Space, odds: u8) {
+  name = words.map(word => word.text).join(" ")
+  for written in ["odds {odds}", "odds {odds}/256", "odds 0.{odds}", "odds {odds}%", "{odds}%"] {
+    line = "night " + "{name} {written}".replace(" ", space.text)
+    expect kinds_of(line) fails Mistake { line_number: some(3), .. }
+  }
+}
+
 test "a mistake in a kind or in an entry is refused, with that line's number" {
   mistakes: List<(Str, Problem)> = [
     ("night", :not_a_kind),
