@@ -46,6 +46,7 @@
   tab, is shown as U+FFFD.
 - A kind's name follows the same rules, but can't repeat. Kinds' names are compared exactly as
   they're written, both with each other and with `--night`, so `Friday` isn't `friday`.
+- In looking for a forgotten `|`, any Unicode space ends a word, and `Odds` isn't `odds`.
 - `night` lines may come anywhere, so a wrong number of entries or a forgotten `;` is only reported
   once every line has been read. A wrong total of the kinds' chances has no line number.
 - A number of people can be up to 2^56, and a route has no other limit. Time and memory go by the

@@ -73,6 +73,10 @@ These would give a believable but wrong answer. The message names the line, and 
   as there are kinds. For `2 8`, write `2 ; 8` to give each kind its own, or `2:1 8:1` for all kinds
   alike. Any other count of bare numbers is valid, as is an entry with any `:` in it. So a pasted
   row of the wrong length is still pooled.
+- **A forgotten `|`.** On a `night` line with no `|`, the name can't hold a `%`, or have `odds` as a
+  word by itself. For `night Quiet odds 4`, write `night Quiet | odds 4`. With a `|`, any name will
+  do, as in `night Sale 50% | odds 3`. `night Week 4` and `night 2/5` are names, so `night Quiet 4`
+  is still a name too, with odds of 1.
 
 ## The report
 
@@ -188,8 +192,7 @@ Proved about reading a route, if it's accepted:
 - It has a stop for each `stop` line, in order, and the capacities that are written. If `relief` is
   left out, it's half the capacity, rounded down. Only comments and blank lines are skipped.
 - It has a kind for each `night` line, in order, with the name and odds that are written. The name
-  is everything before the `|`. So if you forget the `|`, `night Quiet odds 4` is a kind called
-  "Quiet odds 4", with odds of 1.
+  is everything before the `|`. Refusing a line whose `|` was forgotten is only tested.
 - Each kind gets its own entry after `off` and `waiting`, or the only one. Any other number of
   entries is refused. With two or more kinds, so is a `waiting` that's just a bare number for each.
 - Each count, chance and odds in a `stop` line is read as the number that's written. Only a queue

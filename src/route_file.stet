@@ -7,6 +7,7 @@
 //     stop Market Square | off 10% | waiting 2 5 ; 10:25% 20:50% 30:25%
 part proofs/route_file
 
+import unicode
 import ./boarding { Load }
 import ./calendar { Calendar, Kind }
 import ./fraction { Fraction, number_in, whole_in }
@@ -28,6 +29,7 @@ pub type Problem =
   | wrong_total(Fraction)
   | no_queues
   | not_a_kind
+  | forgotten_bar(name: Text)
   | kind_given_twice(Text)
   | zero_odds
   | wrong_total_of_kinds(Fraction)
@@ -58,6 +60,10 @@ fn Problem.message(self) -> Text {
     :wrong_total(total) => "the chances after \"waiting\" add up to {total.exact()}, and not to 1"
     :no_queues => "some number waiting needs odds above 0. If nobody waits, write \"waiting 0\""
     :not_a_kind => "write a kind of night as in \"night Match day\" or \"night Quiet | odds 6\""
+    :forgotten_bar(name) => {
+      "a \"|\" goes before the odds, as in \"night {with_bar(name)}\". "
+        + "If it's all a name, write \"night {name} | odds 1\""
+    }
     :kind_given_twice(name) => "there's already a kind of night called \"{name}\""
     :zero_odds => "a kind of night needs odds above 0"
     :wrong_total_of_kinds(total) => {
@@ -79,6 +85,18 @@ fn Problem.message(self) -> Text {
     :relief_too_large => "the relief bus has to be smaller than the night bus"
     :no_capacity => "the route needs a line such as \"capacity 40\""
     :no_stops => "the route has no stops"
+  }
+}
+
+// Puts a "|" before the odds that a name ends with. If it doesn't end with any, gives an example.
+fn with_bar(name: Str) -> Text {
+  var words = unicode.words(name)
+  last = words.pop()
+  if words.last() == "odds" { _ = words.pop() }
+  if last is some(odds) and parse_odds(odds) is not none and not words.is_empty() {
+    "{words.join(" ")} | odds {odds}"
+  } else {
+    "Quiet | odds 6"
   }
 }
 
@@ -316,11 +334,14 @@ fn parse_kind(text: Str) -> WrittenKind {
   words = (after_bar else "odds 1").words().list()
   ["odds", written] = words else fail Problem.not_a_kind
   if name.is_blank() { fail Problem.not_a_kind }
+  if after_bar is none and looks_like_odds(name) { fail Problem.forgotten_bar(name) }
 
   odds = parse_odds(written) else fail Problem.not_odds(written)
   if odds.number.is_zero() { fail Problem.zero_odds }
   WrittenKind { name: name.trim(), odds }
 }
+
+fn looks_like_odds(name: Str) -> Bool { name.has('%') or unicode.words(name).has("odds") }
 
 spec fn is_kind_spelled(kind: WrittenKind, text: [u8]) -> Bool {
   opaque

@@ -202,6 +202,18 @@ test "a kind's odds are never lost along with its |" (words: NameWords, space: S
   }
 }
 
+test "the | is offered before the odds that end a name, or else in an example" {
+  (name, offered) = each(
+    ("Match day odds 1/4", "Match day | odds 1/4"),
+    ("Sale 50% odds 3", "Sale 50% | odds 3"),
+    ("Week 4 12.5%", "Week 4 | odds 12.5%"),
+    ("50% off", "Quiet | odds 6"),
+    ("Busy odds", "Quiet | odds 6"),
+    ("odds 4", "Quiet | odds 6"),
+  )
+  expect complaint("night {name}").contains("as in \"night {offered}\".")
+}
+
 test "a mistake in a kind or in an entry is refused, with that line's number" {
   mistakes: List<(Str, Problem)> = [
     ("night", :not_a_kind),
