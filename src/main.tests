@@ -509,3 +509,16 @@ test "a forgotten | before a percentage is refused" with scenarios {
     + `If it's all a name, write "night Quiet 80% | odds 1"`
   expect_refusal(route, "Busy", message)
 }
+
+test "off 1 is refused, for all kinds or in one kind's entry" with scenarios {
+  route = """
+    capacity 10
+    night Quiet
+    night Busy
+    stop Depot | off 0 | waiting 8
+    stop Mill | off {each("1", "10% ; 1")} | waiting 8
+    """
+  message = `line 5: a bare 1 after "off" could mean two things. `
+    + `Write "1%" for one rider in a hundred, or "100%" to empty the bus`
+  expect_refusal(route, "Quiet", message)
+}
