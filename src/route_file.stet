@@ -447,7 +447,11 @@ spec fn is_off_in(rider: RiderOdds, entry: [u8]) -> Bool {
   words.size == 1
     and number_in(words[0]) is some(chance)
     and chance.same_as(rider.chance_of_getting_off())
+    and not is_bare_number(words[0])
 }
+
+// Such a number could be a chance, a percentage or a count of riders. Only for 0 do those agree.
+spec fn is_bare_number(text: [u8]) -> Bool { whole_in(text) is some(whole) and whole != 0 }
 
 fn parse_rider_odds(text: Str) -> RiderOdds {
   claim succeeds == (number_in(text) is some(chance) and chance.above <= chance.below)
