@@ -29,7 +29,8 @@
   stops are independent, and so is each rider's choice to get off. Riders on the relief bus get off
   with the same chance as those on the night bus.
 - An early start costs nothing, so the smallest gain sends the relief bus out sooner.
-- Bare whole numbers are odds, even if a `%` was forgotten: `waiting 0:50 2:30` is 50 to 30.
+- After a `:` or `odds`, bare whole numbers are odds, even if a `%` was forgotten:
+  `waiting 0:50 2:30` is 50 to 30.
 - The relief bus picks up only those whom the night bus refused. Nobody arrives or gives up between
   the two, and nobody who is left walks on to another stop.
 - Figures are rounded only when they're printed, each by itself, with a half going up. So rounded

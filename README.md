@@ -77,6 +77,8 @@ These would give a believable but wrong answer. The message names the line, and 
   word by itself. For `night Quiet odds 4`, write `night Quiet | odds 4`. With a `|`, any name will
   do, as in `night Sale 50% | odds 3`. `night Week 4` and `night 2/5` are names, so `night Quiet 4`
   is still a name too, with odds of 1.
+- **A forgotten `%`.** After `off`, no entry can be a bare whole number other than 0. For `off 1`,
+  write `off 1%`, or else `100%`, `1.0` or `1/1` to empty the bus.
 
 ## The report
 
@@ -197,8 +199,8 @@ Proved about reading a route, if it's accepted:
   entries is refused. With two or more kinds, so is a `waiting` that's just a bare number for each.
 - Each count, chance and odds in a `stop` line is read as the number that's written. Only a queue
   with odds of 0 is dropped.
-- A chance of getting off that's above 1 is refused. So are chances of waiting, or of kinds of
-  night, that don't add up to 1.
+- A chance of getting off is refused if it's above 1, or is a bare whole number other than 0.
+- Chances of waiting, or of kinds of night, are refused if they don't add up to 1.
 
 Proved about the forecast, before any rounding:
 - Every risk and average, at each stop and for the whole route, is exactly the one from playing out

@@ -28,7 +28,7 @@ test "a route worked out by hand" {
 }
 
 test "the places of those who get off are free at the same stop" {
-  route = plain_route("capacity 3\nstop A | off 0 | waiting 3\nstop B | off 1 | waiting 3")
+  route = plain_route("capacity 3\nstop A | off 0 | waiting 3\nstop B | off 100% | waiting 3")
   expect figures(follow(route, none)[1]) == ["0", "3", "3", "0", "3", "0"]
 }
 

@@ -11,10 +11,10 @@ fn plan_for(stops: Str) -> Plan { plan_of_file("capacity 4\nrelief 2\n{stops}") 
 
 test "the relief bus joins at the first crowd, and doesn't run empty before it" {
   found = plan_for("""
-    stop Depot | off 0 | waiting 1
-    stop Club  | off 0 | waiting 5
-    stop Docks | off 1 | waiting 3 5
-    stop End   | off 1 | waiting 0
+    stop Depot | off 0    | waiting 1
+    stop Club  | off 0    | waiting 5
+    stop Docks | off 100% | waiting 3 5
+    stop End   | off 100% | waiting 0
     """)
   expect found.stranded.map(people => people.exact()) == ["0", "0", "2", "5/2"]
   expect found.start == 1
@@ -27,7 +27,8 @@ test "if its places would only go to different people, it takes the shorter run"
 }
 
 test "a gain that's too small for a float still decides the start" {
-  found = plan_for("stop A | off 0 | waiting 5:1 0:1{"0".repeat(40)}\nstop B | off 1 | waiting 9")
+  found =
+    plan_for("stop A | off 0 | waiting 5:1 0:1{"0".repeat(40)}\nstop B | off 100% | waiting 9")
   expect found.start == 0
 }
 
@@ -35,9 +36,9 @@ test "one start serves all kinds, however rare the kind that needs it" {
   found = plan_for("""
     night Usual | odds 1000000
     night Rare
-    stop Club  | off 0 | waiting 1 ; 5
-    stop Docks | off 1 | waiting 5 ; 0
-    stop End   | off 1 | waiting 0
+    stop Club  | off 0    | waiting 1 ; 5
+    stop Docks | off 100% | waiting 5 ; 0
+    stop End   | off 100% | waiting 0
     """)
   expect found.own_starts == [1, 0]
   expect found.start == 0
@@ -45,13 +46,13 @@ test "one start serves all kinds, however rare the kind that needs it" {
 
 // Trying the starts on the quiet kind would take minutes, since its grid has a million loads.
 test "no time goes on the relief bus for a kind that never leaves anyone" {
-  shuttle = "stop Shuttle | off 1 | waiting 1000 ; 0\n".repeat(4)
+  shuttle = "stop Shuttle | off 100% | waiting 1000 ; 0\n".repeat(4)
   found = plan_of_file("""
     capacity 1000
     relief 999
     night Quiet
     night Busy
-    {shuttle}stop End | off 1 | waiting 0 ; 1001
+    {shuttle}stop End | off 100% | waiting 0 ; 1001
     """)
   expect found.start == 4
 }

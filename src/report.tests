@@ -20,7 +20,8 @@ test "an average is shown as 0 only if it's exactly that" {
 }
 
 test "of two stops with the same risk, the first is named" {
-  report = rounded_report("capacity 1\nstop A | off 1 | waiting 0 2\nstop B | off 1 | waiting 0 9")
+  report =
+    rounded_report("capacity 1\nstop A | off 100% | waiting 0 2\nstop B | off 100% | waiting 0 9")
   expect report.contains("The risk is highest at stop 1, A: 50.00%.\n")
 }
 

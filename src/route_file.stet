@@ -25,6 +25,7 @@ pub type Problem =
   | count_too_large(Text)
   | not_a_stop
   | not_a_chance(Text)
+  | forgotten_percent(Int)
   | not_odds(Text)
   | wrong_total(Fraction)
   | no_queues
@@ -56,6 +57,12 @@ fn Problem.message(self) -> Text {
     :count_too_large(text) => "{text} is too many people to count"
     :not_a_stop => "write a stop as in \"stop Market Square | off 10% | waiting 2:25% 6:75%\""
     :not_a_chance(text) => "\"{text}\" isn't a chance from 0 to 1, such as 25%, 0.25 or 1/4"
+    :forgotten_percent(1) => {
+      "a bare 1 after \"off\" could mean two things. "
+        + "Write \"1%\" for one rider in a hundred, or \"100%\" to empty the bus"
+    }
+    :forgotten_percent(number) =>
+      "\"{number}\" isn't a chance from 0 to 1. For a percentage, write \"{number}%\""
     :not_odds(text) => "the odds in \"{text}\" should be a number such as 3, 25%, 0.25 or 1/4"
     :wrong_total(total) => "the chances after \"waiting\" add up to {total.exact()}, and not to 1"
     :no_queues => "some number waiting needs odds above 0. If nobody waits, write \"waiting 0\""
@@ -319,13 +326,13 @@ fn parse_count(text: Str) -> Size {
   claim succeeds == (whole_in(text) is some(count) and count <= Size.largest())
   claim if succeeds { whole_in(text) == result }
 
-  if text.is_empty() or not text.bytes.all(byte => byte.is_digit()) {
-    fail Problem.not_a_count(text)
-  }
+  if text.is_empty() or not is_digits(text) { fail Problem.not_a_count(text) }
 
   number = text.to_int() else fail Problem.count_too_large(text)
   Size.of(number) else fail Problem.count_too_large(text)
 }
+
+fn is_digits(text: Str) -> Bool { text.bytes.all(byte => byte.is_digit()) }
 
 fn parse_kind(text: Str) -> WrittenKind {
   claim if succeeds { is_kind_spelled(result, text) }
@@ -437,6 +444,10 @@ fn parse_off(entry: Str) -> RiderOdds {
 
   words = entry.words().list()
   [chance] = words else fail Problem.not_a_stop
+  if is_digits(chance) and chance.to_int() is some(number) and 1 <= number <= 100 {
+    fail Problem.forgotten_percent(number)
+  }
+
   parse_rider_odds(chance)
 }
 
@@ -470,10 +481,7 @@ type WrittenOdds { number: Fraction, is_chance: Bool }
 fn parse_odds(text: Str) -> WrittenOdds? {
   claim if result is some(odds) { are_odds_spelled(odds, text) }
 
-  WrittenOdds {
-    number: try Fraction.parse(text),
-    is_chance: not text.bytes.all(byte => byte.is_digit()),
-  }
+  WrittenOdds { number: try Fraction.parse(text), is_chance: not is_digits(text) }
 }
 
 spec fn are_odds_spelled(odds: WrittenOdds, text: [u8]) -> Bool {

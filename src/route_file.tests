@@ -98,7 +98,10 @@ test "a mistake in a line is refused, with that line's number" {
     ("stop | off 0 | waiting 1", :not_a_stop),
     ("stop A | waiting 1 | off 0", :not_a_stop),
     ("stop A | off 0 | 1 2", :not_a_stop),
-    ("stop A | off 25 | waiting 1", :not_a_chance("25")),
+    ("stop A | off 001 | waiting 1", :forgotten_percent(1)),
+    ("stop A | off 25 | waiting 1", :forgotten_percent(25)),
+    ("stop A | off 100 | waiting 1", :forgotten_percent(100)),
+    ("stop A | off 101 | waiting 1", :not_a_chance("101")),
     ("stop A | off 1/0 | waiting 1", :not_a_chance("1/0")),
     ("stop A | off 0 | waiting", :no_queues),
     ("stop A | off 0 | waiting 3:0", :no_queues),
@@ -109,6 +112,21 @@ test "a mistake in a line is refused, with that line's number" {
   for (line, problem) in mistakes {
     expect complaint("# A comment\n\n{line}") == Mistake { problem, line_number: 3 }.message()
   }
+}
+
+fn rider_after(off: Str) -> RiderOdds {
+  plain_route("capacity 4\nstop A | off {off} | waiting 1").stops[0].rider
+}
+
+test "after off, a bare zero is fine, and so is a 1 that isn't bare" {
+  expect rider_after(each("0", "00")) == RiderOdds { gets_off: nat(0), stays_on: nat(1) }
+  expect rider_after(each("100%", "1.0", "1/1")) == RiderOdds { gets_off: nat(1), stays_on: nat(0) }
+  expect rider_after("1%") == RiderOdds { gets_off: nat(1), stays_on: nat(99) }
+}
+
+test "a larger bare number after off is offered as a percentage" {
+  expect complaint("stop A | off 5 | waiting 1")
+    == `line 1: "5" isn't a chance from 0 to 1. For a percentage, write "5%"`
 }
 
 test "chances have to add up to exactly 1" {
@@ -235,7 +253,7 @@ test "a mistake in a kind or in an entry is refused, with that line's number" {
     ("stop S | off 0;0;0 | waiting 1;2", :wrong_entries("off", 3, 2)),
     ("stop S | off 0 | waiting 1;2;3", :wrong_entries("waiting", 3, 2)),
     ("stop S | off 0 ; 0 1 | waiting 1", :not_a_stop),
-    ("stop S | off 0 ; 2 | waiting 1", :not_a_chance("2")),
+    ("stop S | off 0 ; 2 | waiting 1", :forgotten_percent(2)),
     ("stop S | off 0 | waiting 1 ; 2:0", :no_queues),
     (
       "stop S | off 0 | waiting 1:50% ; 2:50%",
