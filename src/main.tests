@@ -522,3 +522,30 @@ test "off 1 is refused, for all kinds or in one kind's entry" with scenarios {
     + `Write "1%" for one rider in a hundred, or "100%" to empty the bus`
   expect_refusal(route, "Quiet", message)
 }
+
+test "any second --night is refused, before the route is read" with scenarios {
+  with_tool(() => {
+    write_file(
+      "night.route",
+      "capacity 10\nnight Quiet | odds 4\nnight Busy\nstop Depot | off 0 | waiting 2 ; 15\n",
+    )
+    for arguments in [
+      "--csv --night Busy --night Quiet night.route",
+      "--night Busy night.route --night=Busy",
+      "--night Busy --exact --night Quiet missing",
+    ] {
+      expect run_command(arguments) == CommandResult {
+        exit_code: 2,
+        stderr: "night-stop: --night was given twice (see --help)\n",
+      }
+    }
+  })
+}
+
+test "a flag may be given twice" with scenarios {
+  flag = each("--csv", "--exact")
+  with_tool(() => {
+    expect run_command("{flag} {flag} route")
+      == CommandResult { stdout: run_command("{flag} route").stdout }
+  })
+}
