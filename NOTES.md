@@ -36,7 +36,8 @@
 - Figures are rounded only when they're printed, each by itself, with a half going up. So rounded
   columns may not add up in the last digit. A risk that's just short of certain is `>99.99%` in the
   report, and `1.0000` with `--csv`. There a tiny average is `0.0000`, even if its risk isn't.
-- `--csv` with `--exact` is refused before the route is read.
+- `--csv` with `--exact` is refused before the route is read, and so is a second `--night`. `--csv`
+  or `--exact` may be given twice.
 - If stops tie for the highest risk, the first is named.
 - If the night bus alone never leaves anyone on any kind of night, the report says so, and places no
   relief bus.

@@ -144,7 +144,7 @@ the stop that would be chosen if all nights were of that kind, or `none` if the 
 leaves anyone on them. If no relief bus is placed, the last three columns are left out.
 
 `--night NAME` checks the whole route, and then prints the report as if every night were of that
-kind.
+kind. A second `--night`, even with the same name, is a wrong command line.
 
 ## A table for a spreadsheet
 `--csv` prints one comma-separated table in place of the report. It's in UTF-8, and each line ends

@@ -58,7 +58,7 @@ fn Failure.report(self, message: Str) -> u8 {
 }
 
 fn main() -> u8 {
-  options = cli.read<Options>("night-stop") catch e { return cli.report(e) }
+  options = cli.read<Options>("night-stop", reject_repeats: true) catch e { return cli.report(e) }
   contents = io.reader_or_stdin(options.route.path()).read_all() catch e {
     return Failure.unreadable.report("{e}")
   }
