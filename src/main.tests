@@ -549,3 +549,29 @@ test "a flag may be given twice" with scenarios {
       == CommandResult { stdout: run_command("{flag} route").stdout }
   })
 }
+
+test "a kind's name with a direction mark repeats the name without it" with scenarios {
+  route = "capacity 4\nnight Friday\nnight Friday\u{200E}\nstop Depot | off 0 | waiting 1 ; 6\n"
+  message = `line 3: there's already a kind of night called "Friday". `
+    + "Give this one another name, or take it out"
+  expect_refusal(route, "Friday", message)
+}
+
+test "--night finds a kind whose name has a direction mark" with scenarios {
+  route = """
+    capacity 4
+    relief 1
+    night Quiet
+    night Friday\u{200E}
+    stop Depot | off 0 | waiting 1 ; 2 6
+    """
+  expected = """
+    Stop,Name,Risk,Waiting,Left,Risk with relief,Left with relief,Relief joins
+    1,Depot,0.5000,4.0000,1.0000,0.5000,0.5000,here
+    ,Whole route,0.5000,4.0000,1.0000,0.5000,0.5000,
+
+    """
+  with_tool(() => {
+    expect run_command("--csv --night Friday -", input: route) == CommandResult { stdout: expected }
+  })
+}
