@@ -46,9 +46,11 @@
 - Only a whole line can be a comment. A stop's name may repeat, and may hold anything but `|` or a
   line break. Its invisible direction marks aren't printed, and any other control character, even a
   tab, is shown as U+FFFD.
-- A kind's name follows the same rules, but can't repeat. Kinds' names are compared exactly as
-  they're written, both with each other and with `--night`, so `Friday` isn't `friday`.
-- In looking for a forgotten `|`, any Unicode space ends a word, and `Odds` isn't `odds`.
+- A kind's name follows the same rules, but can't repeat. In comparing kinds' names, with each other
+  or with `--night`, only U+200E, U+200F and U+061C are ignored, and then any Unicode spaces at the
+  ends. So `Friday` isn't `friday`. A name is still printed with the spaces beside such a mark.
+- In looking for a forgotten `|`, those marks are ignored too, any Unicode space ends a word, and
+  `Odds` isn't `odds`.
 - `night` lines may come anywhere, so a wrong number of entries or a forgotten `;` is only reported
   once every line has been read. A wrong total of the kinds' chances has no line number.
 - A number of people can be up to 2^56, and a route has no other limit. Time and memory go by the

@@ -79,6 +79,10 @@ These would give a believable but wrong answer. The message names the line, and 
   is still a name too, with odds of 1.
 - **A forgotten `%`.** After `off`, no entry can be a bare whole number other than 0. For `off 1`,
   write `off 1%`, or else `100%`, `1.0` or `1/1` to empty the bus.
+- **A name that repeats but for an invisible mark.** When kinds' names are compared, with each other
+  or with `--night`, the direction marks that the report doesn't print are ignored, and then any
+  spaces at the ends. Every other difference counts, so `ê` as one character still differs from `e`
+  with an accent.
 
 ## The report
 

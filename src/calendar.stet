@@ -2,6 +2,7 @@
 part proofs/calendar
 
 import big { Nat }
+import unicode
 import ./fraction { Fraction }
 import ./grid { value_at }
 import ./meaning { Figure, Question, risk_question }
@@ -22,13 +23,27 @@ pub fn Calendar.of_one_kind(take route: Route) -> Calendar {
 
 pub fn Calendar.names_kinds(self) -> Bool { not @kinds[0].name.is_empty() }
 
-// Returns none unless the route has a night line with exactly this name.
-pub fn Calendar.kind_named(self, name: Str) -> read Kind? {
-  claim (result is none) == (name.is_empty() or not @kinds.any(kind => kind.name == name))
-  claim if result is some(kind) { kind.name == name and @kinds.has(kind) }
+// The report leaves these out, so nobody can see whether a pasted name has one.
+const direction_marks: List<Text> = ["\u{200E}", "\u{200F}", "\u{61C}"]
 
-  if name.is_empty() { return none }
-  @kinds.first_where(kind => kind.name == name)
+// Two names are for the same kind if they're equal in this form.
+pub fn plain_name(name: Str) -> Text {
+  var unmarked: Text = name
+  for mark in direction_marks { unmarked = unmarked.replace(mark, "") }
+  unicode.trim(unmarked)
+}
+
+// Returns none unless the route has a night line with this name.
+pub fn Calendar.kind_named(self, name: Str) -> read Kind? {
+  claim (result is not none)
+    == (@names_kinds() and @kinds.any(kind => plain_name(kind.name) == plain_name(name)))
+  claim if result is some(kind) {
+    plain_name(kind.name) == plain_name(name) and @kinds.has(kind)
+  }
+
+  if not @names_kinds() { return none }
+  wanted = plain_name(name)
+  @kinds.first_where(kind => plain_name(kind.name) == wanted)
 }
 
 // The chance that a night is of this kind.

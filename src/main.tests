@@ -342,9 +342,9 @@ test "--night checks the whole route first" with scenarios {
   })
 }
 
-test "--night takes only the exact name of one of the route's kinds" with scenarios {
+test "--night takes only the name of one of the route's kinds" with scenarios {
   with_tool(() => {
-    for name in ["Monday", "friday", "Match", "Friday ", ""] {
+    for name in ["Monday", "friday", "Match", "Fri day", "", " "] {
       for route in [match_day, two_stops] {
         expect run_command("--night '{name}' -", input: route) == CommandResult {
           exit_code: 2,
@@ -352,6 +352,15 @@ test "--night takes only the exact name of one of the route's kinds" with scenar
         }
       }
     }
+  })
+}
+
+test "--night ignores direction marks, and then spaces at the ends" with scenarios {
+  name = each("Friday ", "\u{200F} Fri\u{61C}day \u{200E}")
+  with_tool(() => {
+    expect run_command("--night '{name}' -", input: match_day)
+      == CommandResult { stdout: run_command("--night Friday -", input: match_day).stdout }
+    expect run_command("--night '\u{200E}' route").exit_code == 2  // It has no night lines.
   })
 }
 

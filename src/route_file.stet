@@ -9,7 +9,7 @@ part proofs/route_file
 
 import unicode
 import ./boarding { Load }
-import ./calendar { Calendar, Kind }
+import ./calendar { Calendar, Kind, plain_name }
 import ./fraction { Fraction, number_in, whole_in }
 import ./ratio { Ratio }
 import ./route { Queue, RiderOdds, Route, Stop }
@@ -71,7 +71,10 @@ fn Problem.message(self) -> Text {
       "a \"|\" goes before the odds, as in \"night {with_bar(name)}\". "
         + "If it's all a name, write \"night {name} | odds 1\""
     }
-    :kind_given_twice(name) => "there's already a kind of night called \"{name}\""
+    :kind_given_twice(name) => {
+      "there's already a kind of night called \"{name}\". "
+        + "Give this one another name, or take it out"
+    }
     :zero_odds => "a kind of night needs odds above 0"
     :wrong_total_of_kinds(total) => {
       "the chances of the kinds of night add up to {total.exact()}, and not to 1"
@@ -112,6 +115,7 @@ type Draft {
   capacity: Size? = none,
   relief: Relief? = none,
   kinds: List<WrittenKind> = [],
+  plain_names: Set<Text> = Set(),  // of those kinds
   stops: List<WrittenStop> = [],
 }
 
@@ -246,7 +250,8 @@ fn Draft.add(edit self, line: Str, line_number: Int) {
     }
     "night" => {
       kind = parse_kind(rest)
-      if @kinds.any(other => other.name == kind.name) { fail Problem.kind_given_twice(kind.name) }
+      name = plain_name(kind.name)
+      if not @plain_names.add(name) { fail Problem.kind_given_twice(name) }
       @kinds.push(kind)
     }
     "stop" => @stops.push(parse_stop(rest, line_number))
@@ -341,7 +346,9 @@ fn parse_kind(text: Str) -> WrittenKind {
   words = (after_bar else "odds 1").words().list()
   ["odds", written] = words else fail Problem.not_a_kind
   if name.is_blank() { fail Problem.not_a_kind }
-  if after_bar is none and looks_like_odds(name) { fail Problem.forgotten_bar(name) }
+
+  plain = plain_name(name)
+  if after_bar is none and looks_like_odds(plain) { fail Problem.forgotten_bar(plain) }
 
   odds = parse_odds(written) else fail Problem.not_odds(written)
   if odds.number.is_zero() { fail Problem.zero_odds }

@@ -176,6 +176,8 @@ test "each kind gets its own entry, or the one for all kinds, wherever its line 
 }
 
 test "a kind's odds are 1 if they're left out, and its name is taken exactly" {
+  expect kinds_of("night F\u{EA}te\nnight Fe\u{302}te\u{200E}")
+    == [("F\u{EA}te", "1"), ("Fe\u{302}te\u{200E}", "1")]
   expect kinds_of("night Friday | odds 6\nnight friday") == [("Friday", "6"), ("friday", "1")]
 }
 
@@ -194,6 +196,7 @@ table Space | text: Str {
   two       | "  "
   tab       | "\t"
   no_break  | "\u{A0}"
+  marked    | "\u{200E} \u{200F}"
 }
 
 type NameWords = List<NameWord> where 1 <= it.size <= 4
