@@ -198,7 +198,7 @@ Proved about reading a route, if it's accepted:
 - It has a stop for each `stop` line, in order, and the capacities that are written. If `relief` is
   left out, it's half the capacity, rounded down. Only comments and blank lines are skipped.
 - It has a kind for each `night` line, in order, with the name and odds that are written. The name
-  is everything before the `|`. Refusing a line whose `|` was forgotten is only tested.
+  is everything before the `|`.
 - Each kind gets its own entry after `off` and `waiting`, or the only one. Any other number of
   entries is refused. With two or more kinds, so is a `waiting` that's just a bare number for each.
 - Each count, chance and odds in a `stop` line is read as the number that's written. Only a queue
@@ -247,9 +247,12 @@ Checked as the program runs, which would stop if a check failed:
   to agree exactly.
 
 Also only tested:
-- That a valid route is accepted, and that other mistakes are refused, such as an unusual line break
-  or a repeated kind.
-- That `--exact`, `--csv` and `--night` give the output that they ask for, and the exit codes.
+- That a valid route is accepted, and that other mistakes are refused, such as an unusual line break,
+  a forgotten `|` or a repeated kind.
+- That a refusal names the right line and shows what to write.
+- Which characters are ignored when kinds' names are compared.
+- That `--exact`, `--csv` and `--night` give the output that they ask for, that a second `--night`
+  is refused, and the exit codes.
 - The stops' numbers and names as they're printed, and their quoting with `--csv`.
 - That `--csv` takes the same start as the report when several tie.
 - That a fraction is in its lowest terms.

@@ -35,6 +35,20 @@ import ./spreadsheet
 //   night 9 May
 //   stop Depot | off 0   | waiting 3 ; 21
 //   stop Mill  | off 10% | waiting 5 ; 26
+//
+// These slips are refused:
+//
+// - A forgotten ";": with two or more kinds, a "waiting" that's just one bare
+//   number for each. Write "2 ; 8" for each kind its own, or "2:1 8:1" for all
+//   alike. A pasted row of the wrong length is still pooled.
+// - A forgotten "|": a night line with none, whose name holds a "%" or the word
+//   "odds". "night Quiet 4" is still a name.
+// - A forgotten "%": a bare whole number after "off", other than 0. For 1, write
+//   1% or 100%.
+// - A second --night.
+// - A kind's name that repeats. Here and for --night, invisible direction marks
+//   are ignored, and then spaces at the ends. But "ê" as one character still
+//   differs from "e" with an accent.
 data Options {
   route: cli.FileOrDash,
   exact: Bool,   // print fractions in lowest terms, and round nothing

@@ -35,6 +35,9 @@ expect_text out usage
 expect_text out 'each past night as its own kind'
 expect_text out 'understate the number stranded'
 expect_text out 'as a table for a spreadsheet'
+expect_text out 'wrong length is still pooled'
+expect_text out '"night Quiet 4" is still a name'
+expect_text out 'differs from "e" with an accent'
 
 printf 'capacity 2\nnight Quiet\nnight Fête\nstop Depot | off 0 | waiting 1;3\n' > route
 expect_exit 0 "$PROGRAM" --night Fête route
