@@ -1,10 +1,7 @@
 # Notes
 
 ## Open questions
-- How should `--csv` write a real risk below 0.00005? Rounding to four places gives `0.0000`, which
-  breaks rule 4, and the report's `<0.01%` isn't a number. For now it's `0.0001`.
-- Should `--csv` mark a name that a spreadsheet would run as a formula, such as `=1+1`, or take for
-  a date? The ticket says that a name is written as the report shows it, so for now it isn't marked.
+None.
 
 ## Rules that must always hold
 1. No bus ever carries more people than its capacity.
@@ -22,6 +19,8 @@
 9. Every line of the `--csv` table has eight fields, and every figure in it is a plain decimal,
    which a spreadsheet reads as a number.
 10. The `--csv` table comes from the same forecast and the same start as the report.
+11. A route with a slip that README.md lists is refused, wherever its `night` lines come and
+    whichever output is asked for. Whatever was meant can be written another way.
 
 ## Other rules
 - Each bus is empty when it reaches its first stop, and runs from there to the end of the route.
@@ -36,6 +35,8 @@
 - Figures are rounded only when they're printed, each by itself, with a half going up. So rounded
   columns may not add up in the last digit. A risk that's just short of certain is `>99.99%` in the
   report, and `1.0000` with `--csv`. There a tiny average is `0.0000`, even if its risk isn't.
+- With `--csv`, a tiny real risk is `0.0001`, and a name such as `=1+1` is written as the report
+  shows it, with no mark.
 - `--csv` with `--exact` is refused before the route is read, and so is a second `--night`. `--csv`
   or `--exact` may be given twice.
 - If stops tie for the highest risk, the first is named.
