@@ -247,8 +247,8 @@ Checked as the program runs, which would stop if a check failed:
   to agree exactly.
 
 Also only tested:
-- That a valid route is accepted, and that other mistakes are refused, such as an unusual line break,
-  a forgotten `|` or a repeated kind.
+- That a valid route is accepted, and that other mistakes are refused, such as an unusual line
+  break, a forgotten `|` or a repeated kind.
 - That a refusal names the right line and shows what to write.
 - Which characters are ignored when kinds' names are compared.
 - That `--exact`, `--csv` and `--night` give the output that they ask for, that a second `--night`
