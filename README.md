@@ -30,7 +30,8 @@ This is examples/saturday.route. To read a route from standard input, name it as
 - `off` is the chance that each rider gets off at that stop, written as `20%`, `0.2` or `1/5`.
 - `waiting` lists each number of people who may be there, with its odds. Give chances that add up
   to exactly 1, or else whole numbers: `2:3 12:1` is 2 people on three nights in four. A number
-  alone has odds of 1, so `0 0 3 4 15` is nobody on two nights in five.
+  alone has odds of 1, so `0 0 3 4 15` is nobody on two nights in five. Whole numbers are odds even
+  if a `%` was forgotten, so `0:50 2:30` is 50 to 30.
 
 ### Kinds of night
 A busy night is busy at every stop. A route like the one above treats the queues as unrelated, so
@@ -81,8 +82,8 @@ These would give a believable but wrong answer. The message names the line, and 
   write `off 1%`, or else `100%`, `1.0` or `1/1` to empty the bus.
 - **A name that repeats but for an invisible mark.** When kinds' names are compared, with each other
   or with `--night`, the direction marks that the report doesn't print are ignored, and then any
-  spaces at the ends. Every other difference counts, so `ê` as one character still differs from `e`
-  with an accent.
+  spaces at the ends. Every other difference counts, so `Friday` isn't `friday`, and `ê` as one
+  character still differs from `e` with an accent.
 
 ## The report
 
@@ -130,7 +131,8 @@ These would give a believable but wrong answer. The message names the line, and 
     That cuts the average number stranded from 3.490 to 0.489.
 
 The whole route's risk is the chance that at least one person is left somewhere that night. Of
-starts that tie exactly, the relief bus takes the last, which is the shortest run.
+starts that tie exactly, the relief bus takes the last, which is the shortest run. If the night bus
+alone never leaves anyone on any kind of night, the report says so, and places no relief bus.
 
 With kinds of night, those tables cover all nights together, and the relief bus has one start for
 them all. The report then ends with this table:
@@ -176,6 +178,13 @@ with a line feed. This one is for examples/match_day.route.
 The exit code is 1 for a mistake in the route, 2 for a wrong command line, a `--night` that isn't
 one of the route's kinds or a file that can't be read, and 3 if the report can't be written. It's
 141 if the report's reader closes the pipe, and 102 if memory runs out.
+
+`--csv` with `--exact`, or a second `--night`, is refused before the route is read. `--csv` or
+`--exact` may be given twice.
+
+Time and memory go by the capacity, or by the sum of each stop's longest queue if that's less,
+however many riders get off. If that's in the hundreds, a long route may take too long, or run out
+of memory.
 
 Exact fractions get longer at every stop. On four cores, 30 stops with buses of 60 and 16 take a
 second, and 80 stops with buses of 100 and 40 take 35 seconds and 190 MB. Each entry after
