@@ -1,14 +1,32 @@
 // These tests run the real main on a simulated machine.
-import server/scenarios { CommandResult, run_command, start_command, write_file }
+import server/scenarios { CommandResult, run_command, start_command }
 
 // forecast.tests works this one out by hand.
 const two_stops = "capacity 2\nstop A | off 0 | waiting 1 3\nstop B | off 1/2 | waiting 1\n"
 
+// A thorough run damages the routes that tests give. Between them, these two have every kind of
+// line and entry.
 const saturday: [u8] = embed "../examples/saturday.route"
 const match_day: Str = embed "../examples/match_day.route"
 
-fn with_tool(scene: fn()) {
-  scenarios.run(main, autostart: false, files: [("route", two_stops)], scene)
+// The route is in the file night.route, and on standard input if the arguments ask for that.
+fn run(arguments: Str, route: [u8]) -> CommandResult {
+  var ended = CommandResult {}
+  scenarios.run(main, autostart: false, files: [("night.route", route)], () => {
+    ended = run_command(arguments, input: if arguments.words().has("-") { route } else { [] })
+  })
+
+  ended
+}
+
+// The command succeeds, and prints just this.
+fn expect_output(arguments: Str, route: [u8], expected: Str) {
+  expect run(arguments, route) == CommandResult { stdout: expected }
+}
+
+// The command prints this message, and nothing else.
+fn expect_failure(arguments: Str, route: [u8], exit_code: Int, message: Str) {
+  expect run(arguments, route) == CommandResult { exit_code, stderr: "night-stop: {message}\n" }
 }
 
 test "the report, from a file or from standard input" with scenarios {
@@ -42,22 +60,15 @@ test "the report, from a file or from standard input" with scenarios {
     That cuts the average number stranded from 0.625 to 0.063.
 
     """
-  with_tool(() => {
-    expect run_command("route") == CommandResult { stdout: expected }
-    expect run_command("-", input: two_stops) == CommandResult { stdout: expected }
-  })
+  expect_output(each("night.route", "-"), two_stops, expected)
 }
 
-// This route has every part of the format, so it's also the sample that a thorough run damages.
 test "the example in README.md gets the advice that's shown there" with scenarios {
-  with_tool(() => {
-    write_file("saturday", saturday)
-    expect run_command("saturday").stdout.ends_with("""
-      The relief bus should join at stop 3, Theatre Royal.
-      That cuts the average number stranded from 3.490 to 0.489.
+  expect run("night.route", saturday).stdout.ends_with("""
+    The relief bus should join at stop 3, Theatre Royal.
+    That cuts the average number stranded from 3.490 to 0.489.
 
-      """)
-  })
+    """)
 }
 
 test "--exact prints fractions" with scenarios {
@@ -67,30 +78,18 @@ test "--exact prints fractions" with scenarios {
     2  B             1/8        1      7/8   1/8        13/8
        Whole route   1/2        3     19/8   5/8
     """
-  with_tool(() => {
-    expect run_command("--exact route").stdout.contains(expected)
-  })
+  expect run("--exact night.route", two_stops).stdout.contains(expected)
 }
 
 test "a route that's wrong or unreadable gets a message and no report" with scenarios {
-  with_tool(() => {
-    expect run_command("-", input: "capacity many") == CommandResult {
-      exit_code: 1,
-      stderr: "night-stop: line 1: \"many\" isn't a whole number of people\n",
-    }
-
-    expect run_command("x")
-      == CommandResult { exit_code: 2, stderr: "night-stop: \"x\": no such file or folder\n" }
-
-    write_file("binary", [u8(0xFF)])
-    expect run_command("binary")
-      == CommandResult { exit_code: 2, stderr: "night-stop: the route isn't UTF-8 text\n" }
-  })
+  expect_failure("-", "capacity many", 1, `line 1: "many" isn't a whole number of people`)
+  expect_failure("x", two_stops, 2, `"x": no such file or folder`)
+  expect_failure("night.route", [u8(0xFF)], 2, "the route isn't UTF-8 text")
 }
 
 test "a reader that goes away ends the tool with 141" with scenarios {
-  with_tool(() => {
-    process = start_command("route")
+  scenarios.run(main, autostart: false, files: [("night.route", two_stops)], () => {
+    process = start_command("night.route")
     process.close_output()
     expect process.wait_for_exit(1m) == 141
   })
@@ -140,9 +139,7 @@ test "a route with kinds of night ends with a table of them" with scenarios {
     3  Match day  14.29%  91.07%     5.048            33.94%                 0.903          2
 
     """
-  with_tool(() => {
-    expect run_command("-", input: match_day) == CommandResult { stdout: expected }
-  })
+  expect_output("-", match_day, expected)
 }
 
 test "with no relief bus, the table of kinds has no columns for one" with scenarios {
@@ -175,9 +172,7 @@ test "with no relief bus, the table of kinds has no columns for one" with scenar
     2  Busy     1/2     1         6
 
     """
-  with_tool(() => {
-    expect run_command("--exact -", input: route) == CommandResult { stdout: expected }
-  })
+  expect_output("--exact -", route, expected)
 }
 
 test "nor has it when nobody is ever left, and a rare kind's share isn't 0" with scenarios {
@@ -207,9 +202,7 @@ test "nor has it when nobody is ever left, and a rare kind's share isn't 0" with
     2  Sunday  >99.99%    0%         0
 
     """
-  with_tool(() => {
-    expect run_command("-", input: route) == CommandResult { stdout: expected }
-  })
+  expect_output("-", route, expected)
 }
 
 test "the whole route's risk counts a night once, however many stops go wrong" with scenarios {
@@ -249,9 +242,7 @@ test "the whole route's risk counts a night once, however many stops go wrong" w
     That cuts the average number stranded from 3/2 to 49/64.
 
     """
-  with_tool(() => {
-    expect run_command("--exact -", input: route) == CommandResult { stdout: expected }
-  })
+  expect_output("--exact -", route, expected)
 }
 
 test "kinds whose chances don't add up to 1 get their total and no report" with scenarios {
@@ -263,12 +254,7 @@ test "kinds whose chances don't add up to 1 get their total and no report" with 
     stop Depot | off 0 | waiting 2;8
     stop Mill | off 0 | waiting 2;8
     """
-  with_tool(() => {
-    expect run_command("-", input: route) == CommandResult {
-      exit_code: 1,
-      stderr: "night-stop: the chances of the kinds of night add up to 9/10, and not to 1\n",
-    }
-  })
+  expect_failure("-", route, 1, "the chances of the kinds of night add up to 9/10, and not to 1")
 }
 
 test "--night reports on one kind, as if every night were like it" with scenarios {
@@ -310,9 +296,7 @@ test "--night reports on one kind, as if every night were like it" with scenario
     That cuts the average number stranded from 0.637 to 0.047.
 
     """
-  with_tool(() => {
-    expect run_command("--night Friday -", input: match_day) == CommandResult { stdout: expected }
-  })
+  expect_output("--night Friday -", match_day, expected)
 }
 
 test "--night prints the report of a route with only that kind's entries" with scenarios {
@@ -324,44 +308,27 @@ test "--night prints the report of a route with only that kind's entries" with s
     stop Old Town  | off 50% | waiting 4 9
     stop Infirmary | off 1/4 | waiting 5
     """
-  with_tool(() => {
-    plain = run_command("--exact -", input: route).stdout
-    expect run_command("--exact --night 'Match day' -", input: match_day)
-      == CommandResult { stdout: "Night: Match day\n\n{plain}" }
-  })
+  plain = run("--exact -", route).stdout
+  expect_output("--exact --night 'Match day' -", match_day, "Night: Match day\n\n{plain}")
 }
 
 test "--night checks the whole route first" with scenarios {
-  with_tool(() => {
-    route = match_day.replace("5 7 ; 4 9", "5 7")
-    expect run_command("--night {each("Quiet", "Monday")} -", input: route) == CommandResult {
-      exit_code: 1,
-      stderr: "night-stop: line 9: \"waiting\" has 2 entries, but the route has 3 night lines. "
-        + "Give one entry, or one for each kind of night\n",
-    }
-  })
+  route = match_day.replace("5 7 ; 4 9", "5 7")
+  message = `line 9: "waiting" has 2 entries, but the route has 3 night lines. `
+    + "Give one entry, or one for each kind of night"
+  expect_failure("--night {each("Quiet", "Monday")} -", route, 1, message)
 }
 
 test "--night takes only the name of one of the route's kinds" with scenarios {
-  with_tool(() => {
-    for name in ["Monday", "friday", "Match", "Fri day", "", " "] {
-      for route in [match_day, two_stops] {
-        expect run_command("--night '{name}' -", input: route) == CommandResult {
-          exit_code: 2,
-          stderr: "night-stop: the route has no kind of night called \"{name}\"\n",
-        }
-      }
-    }
-  })
+  name = each("Monday", "friday", "Match", "Fri day", "", " ")
+  message = "the route has no kind of night called \"{name}\""
+  expect_failure("--night '{name}' -", each(match_day, two_stops), 2, message)
 }
 
 test "--night ignores direction marks, and then spaces at the ends" with scenarios {
   name = each("Friday ", "\u{200F} Fri\u{61C}day \u{200E}")
-  with_tool(() => {
-    expect run_command("--night '{name}' -", input: match_day)
-      == CommandResult { stdout: run_command("--night Friday -", input: match_day).stdout }
-    expect run_command("--night '\u{200E}' route").exit_code == 2  // It has no night lines.
-  })
+  expect_output("--night '{name}' -", match_day, run("--night Friday -", match_day).stdout)
+  expect run("--night '\u{200E}' night.route", two_stops).exit_code == 2  // It has no night lines.
 }
 
 test "--csv prints a table of the stops, and nothing else" with scenarios {
@@ -378,10 +345,7 @@ test "--csv prints a table of the stops, and nothing else" with scenarios {
     ,Whole route,0.5000,5.0000,1.2500,0.5000,0.7500,
 
     """
-  with_tool(() => {
-    write_file("night.route", route)
-    expect run_command("--csv night.route") == CommandResult { stdout: expected }
-  })
+  expect_output("--csv night.route", route, expected)
 }
 
 test "--csv quotes names, rounds a half up, and leaves fields empty if relief is 0" with scenarios {
@@ -400,9 +364,7 @@ test "--csv quotes names, rounds a half up, and leaves fields empty if relief is
     ,Whole route,1.0000,7.0938,2.0475,,,
 
     """
-  with_tool(() => {
-    expect run_command("--csv -", input: route) == CommandResult { stdout: expected }
-  })
+  expect_output("--csv -", route, expected)
 }
 
 test "--csv leaves those fields empty if nobody is ever left" with scenarios {
@@ -418,10 +380,7 @@ test "--csv leaves those fields empty if nobody is ever left" with scenarios {
     ,Whole route,0.0000,5.6667,0.0000,,,
 
     """
-  with_tool(() => {
-    write_file("night.route", route)
-    expect run_command("--csv night.route") == CommandResult { stdout: expected }
-  })
+  expect_output("--csv night.route", route, expected)
 }
 
 test "--csv covers all nights together, or one kind with --night" with scenarios {
@@ -451,45 +410,36 @@ test "--csv covers all nights together, or one kind with --night" with scenarios
     ,Whole route,0.5625,6.0000,1.3125,0.2500,0.3125,
 
     """
-  with_tool(() => {
-    expect run_command("--csv -", input: route) == CommandResult { stdout: all_nights }
-    expect run_command("--csv --night Friday -", input: route) == CommandResult { stdout: friday }
-  })
+  expect_output("--csv -", route, all_nights)
+  expect_output("--csv --night Friday -", route, friday)
 }
 
 test "--csv with --exact is refused, before the route is read" with scenarios {
-  with_tool(() => {
-    write_file("night.route", "capacity 4\nstop Depot | off 0 | waiting 1 6\n")
-    for arguments in ["--csv --exact night.route", "--exact --csv missing"] {
-      refusal = run_command(arguments)
-      expect refusal.exit_code == 2 and refusal.stdout == ""
-      expect refusal.stderr.contains("--csv can't be used with --exact")
-    }
-  })
+  route = "capacity 4\nstop Depot | off 0 | waiting 1 6\n"
+  refusal = run(each("--csv --exact night.route", "--exact --csv missing"), route)
+  expect refusal.exit_code == 2 and refusal.stdout == ""
+  expect refusal.stderr.contains("--csv can't be used with --exact")
 }
 
 test "other failures are the same with --csv, and print no table" with scenarios {
   wrong = "capacity 4\nstop Depot | off 0 | waiting 1 6\nstop Mill | off 120% | waiting 2\n"
-  (arguments, exit_code, mention) =
-    each(("-", 1, "line 3"), ("missing", 2, "missing"), ("--night Monday route", 2, "Monday"))
-  with_tool(() => {
-    stderr = run_command(arguments, input: wrong).stderr
-    expect stderr.contains(mention)
-    expect run_command("--csv {arguments}", input: wrong) == CommandResult { exit_code, stderr }
-  })
+  (arguments, route, exit_code, mention) = each(
+    ("-", wrong, 1, "line 3"),
+    ("missing", wrong, 2, "missing"),
+    ("--night Monday night.route", two_stops, 2, "Monday"),
+  )
+  stderr = run(arguments, route).stderr
+  expect stderr.contains(mention)
+  expect run("--csv {arguments}", route) == CommandResult { exit_code, stderr }
 }
 
 // Whichever output is asked for, the route gets this message and nothing else.
 fn expect_refusal(route: Str, kind: Str, message: Str) {
-  with_tool(() => {
-    write_file("night.route", route)
-    for format in ["", "--exact", "--csv"] {
-      for nights in ["", "--night '{kind}'"] {
-        expect run_command("{format} {nights} night.route")
-          == CommandResult { exit_code: 1, stderr: "night-stop: {message}\n" }
-      }
+  for format in ["", "--exact", "--csv"] {
+    for nights in ["", "--night '{kind}'"] {
+      expect_failure("{format} {nights} night.route", route, 1, message)
     }
-  })
+  }
 }
 
 test "a forgotten ; is refused, even if the last night line comes after it" with scenarios {
@@ -533,30 +483,18 @@ test "off 1 is refused, for all kinds or in one kind's entry" with scenarios {
 }
 
 test "any second --night is refused, before the route is read" with scenarios {
-  with_tool(() => {
-    write_file(
-      "night.route",
-      "capacity 10\nnight Quiet | odds 4\nnight Busy\nstop Depot | off 0 | waiting 2 ; 15\n",
-    )
-    for arguments in [
-      "--csv --night Busy --night Quiet night.route",
-      "--night Busy night.route --night=Busy",
-      "--night Busy --exact --night Quiet missing",
-    ] {
-      expect run_command(arguments) == CommandResult {
-        exit_code: 2,
-        stderr: "night-stop: --night was given twice (see --help)\n",
-      }
-    }
-  })
+  route = "capacity 10\nnight Quiet | odds 4\nnight Busy\nstop Depot | off 0 | waiting 2 ; 15\n"
+  arguments = each(
+    "--csv --night Busy --night Quiet night.route",
+    "--night Busy night.route --night=Busy",
+    "--night Busy --exact --night Quiet missing",
+  )
+  expect_failure(arguments, route, 2, "--night was given twice (see --help)")
 }
 
 test "a flag may be given twice" with scenarios {
   flag = each("--csv", "--exact")
-  with_tool(() => {
-    expect run_command("{flag} {flag} route")
-      == CommandResult { stdout: run_command("{flag} route").stdout }
-  })
+  expect_output("{flag} {flag} night.route", two_stops, run("{flag} night.route", two_stops).stdout)
 }
 
 test "a kind's name with a direction mark repeats the name without it" with scenarios {
@@ -580,7 +518,5 @@ test "--night finds a kind whose name has a direction mark" with scenarios {
     ,Whole route,0.5000,4.0000,1.0000,0.5000,0.5000,
 
     """
-  with_tool(() => {
-    expect run_command("--csv --night Friday -", input: route) == CommandResult { stdout: expected }
-  })
+  expect_output("--csv --night Friday -", route, expected)
 }
