@@ -5,6 +5,17 @@ import server/scenarios { CommandResult, run_command, start_command }
 // forecast.tests works this one out by hand.
 pub const two_stops = "capacity 2\nstop A | off 0 | waiting 1 3\nstop B | off 1/2 | waiting 1\n"
 
+// Its risks are all but 0 and all but certain. One name repeats, and one looks like a formula.
+pub const near_the_extremes = """
+  # The last bus
+  capacity 5
+
+  stop Depot | off 0 | waiting 1:999999 6:1
+  stop =1+1 | off 100% | waiting 0:1 7:999999
+  stop Depot | off 0.5 | waiting 0 4
+
+  """
+
 // A thorough run damages the routes that tests give. Between them, these two have every kind of
 // line and entry.
 pub const saturday: [u8] = embed "../examples/saturday.route"

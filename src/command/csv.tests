@@ -1,6 +1,6 @@
 // What --csv makes the whole command print.
 import server/scenarios { CommandResult }
-import ../main { expect_output, run, two_stops }
+import ../main { expect_output, near_the_extremes, run, two_stops }
 
 test "--csv prints a table of the stops, and nothing else" with scenarios {
   route = """
@@ -36,6 +36,18 @@ test "--csv quotes names, rounds a half up, and leaves fields empty if relief is
 
     """
   expect_output("--csv -", route, expected)
+}
+
+test "--csv rounds a risk to 1 but never to 0, and doesn't mark a formula" with scenarios {
+  expected = """
+    Stop,Name,Risk,Waiting,Left,Risk with relief,Left with relief,Relief joins
+    1,Depot,0.0001,1.0000,0.0000,0.0000,0.0000,here
+    2,=1+1,1.0000,7.0000,2.0000,0.0000,0.0000,
+    3,Depot,0.4062,2.0000,0.7656,0.2500,0.3984,
+    ,Whole route,1.0000,10.0000,2.7656,0.2500,0.3984,
+
+    """
+  expect_output("--csv night.route", near_the_extremes, expected)
 }
 
 test "--csv leaves the relief fields empty if nobody is ever left" with scenarios {

@@ -57,6 +57,33 @@ test "--night prints the report of a route with only that kind's entries" with s
   expect_output("--exact --night 'Match day' -", match_day, "Night: Match day\n\n{plain}")
 }
 
+test "--night takes a name that ends with a number, on a kind that's quiet" with scenarios {
+  route = """
+    capacity 6
+    night Quiet 4
+    night Busy
+    stop Depot | off 0 | waiting 0 1 3
+    stop Mill | off 1/3 | waiting 3 ; 9
+
+    """
+  expected = """
+    Night: Quiet 4
+
+    The night bus alone, with room for 6
+
+    #  Stop         Risk  Waiting  Boarded  Left  On the bus
+    1  Depot           0      4/3      4/3     0         4/3
+    2  Mill            0        3        3     0        35/9
+       Whole route     0     13/3     13/3     0
+
+    Risk is the chance that someone is left. The rest are people on an average night.
+
+    Nobody is ever left behind, so no relief bus is needed.
+
+    """
+  expect_output("--exact --night 'Quiet 4' night.route", route, expected)
+}
+
 test "--night checks the whole route first" with scenarios {
   route = match_day.replace("5 7 ; 4 9", "5 7")
   message = `line 9: "waiting" has 2 entries, but the route has 3 night lines. `

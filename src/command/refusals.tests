@@ -11,6 +11,24 @@ fn expect_refusal(route: Str, kind: Str, message: Str) {
   }
 }
 
+test "a relief bus that's too large is refused on its own line" with scenarios {
+  route = "relief 4\ncapacity 4\nstop Depot | off 0 | waiting 1\n"
+  message = "line 1: the relief bus has to be smaller than the night bus"
+  expect_refusal(route, "Quiet", message)
+}
+
+test "a lone CR is refused, even in a comment" with scenarios {
+  route = "capacity 2\nstop Depot | off 0 | waiting 1\n# The club\rstop Club | off 0 | waiting 9\n"
+  message = "line 3: it has an unusual line break. Save the file with LF or CR LF line endings"
+  expect_refusal(route, "Quiet", message)
+}
+
+test "queues whose chances don't add up to 1 get their total and no report" with scenarios {
+  route = "capacity 4\nstop Depot | off 0 | waiting 1:33% 2:33% 3:33%\n"
+  message = `line 2: the chances after "waiting" add up to 99/100, and not to 1`
+  expect_refusal(route, "Quiet", message)
+}
+
 test "kinds whose chances don't add up to 1 get their total and no report" with scenarios {
   route = """
     capacity 10
@@ -67,5 +85,17 @@ test "off 1 is refused, for all kinds or in one kind's entry" with scenarios {
     """
   message = `line 5: a bare 1 after "off" could mean two things. `
     + `Write "1%" for one rider in a hundred, or "100%" to empty the bus`
+  expect_refusal(route, "Quiet", message)
+}
+
+test "off 101 is refused, and isn't offered as a percentage" with scenarios {
+  route = """
+    capacity 10
+    night Quiet
+    night Busy
+    stop Depot | off 0 | waiting 2 8
+    stop Mill | off 101 | waiting 2 ; 8
+    """
+  message = `line 5: "101" isn't a chance from 0 to 1, such as 25%, 0.25 or 1/4`
   expect_refusal(route, "Quiet", message)
 }

@@ -1,6 +1,6 @@
 // The report, as the whole command prints it.
 import server/scenarios
-import ../main { expect_output, match_day, run, saturday, two_stops }
+import ../main { expect_output, match_day, near_the_extremes, run, saturday, two_stops }
 
 test "the report is the same from a file or from standard input" with scenarios {
   expected = """
@@ -44,6 +44,43 @@ test "saturday.route gets the advice that README.md shows" with scenarios {
     """)
 }
 
+test "the report doesn't round a figure to 0 or to a certainty" with scenarios {
+  expected = """
+    The night bus alone, with room for 5
+
+    #  Stop            Risk  Waiting  Boarded    Left  On the bus
+    1  Depot         <0.01%    1.000    1.000  <0.001       1.000
+    2  =1+1         >99.99%    7.000    5.000   2.000       5.000
+    3  Depot         40.62%    2.000    1.234   0.766       3.734
+       Whole route  >99.99%   10.000    7.234   2.766
+
+    Risk is the chance that someone is left. The rest are people on an average night.
+
+    The risk is highest at stop 2, =1+1: >99.99%.
+
+    Each start for a relief bus with room for 2
+
+    #  Joins at       Stranded  Above the best
+    1  Depot             0.398               0  <- here
+    2  =1+1              0.398          <0.001
+    3  Depot             2.109           1.711
+       No relief bus     2.766           2.367
+
+    Both buses, with the relief bus from stop 1, Depot
+
+    #  Stop           Risk  Waiting  Boarded   Left  On the bus  On relief
+    1  Depot            0%    1.000    1.000      0       1.000     <0.001
+    2  =1+1             0%    7.000    7.000      0       5.000      2.000
+    3  Depot        25.00%    2.000    1.602  0.398       3.734      1.367
+       Whole route  25.00%   10.000    9.602  0.398
+
+    The relief bus should join at stop 1, Depot.
+    That cuts the average number stranded from 2.766 to 0.398.
+
+    """
+  expect_output("night.route", near_the_extremes, expected)
+}
+
 test "--exact prints fractions" with scenarios {
   expected = """
     #  Stop         Risk  Waiting  Boarded  Left  On the bus
@@ -52,6 +89,51 @@ test "--exact prints fractions" with scenarios {
        Whole route   1/2        3     19/8   5/8
     """
   expect run("--exact night.route", two_stops).stdout.contains(expected)
+}
+
+test "--exact reports on a file from Windows, whose first two stops tie" with scenarios {
+  route = """
+    capacity 2
+    relief 1
+    stop Club | off 0 | waiting 0:50 3:50 9:0
+    stop Docks | off 100% | waiting 0:0.5 4:1/2
+    stop Moor End | off 100% | waiting 0
+
+    """
+  expected = """
+    The night bus alone, with room for 2
+
+    #  Stop         Risk  Waiting  Boarded  Left  On the bus
+    1  Club          1/2      3/2        1   1/2           1
+    2  Docks         1/2        2        1     1           1
+    3  Moor End        0        0        0     0           0
+       Whole route   3/4      7/2        2   3/2
+
+    Risk is the chance that someone is left. The rest are people on an average night.
+
+    The risk is highest at stop 1, Club: 1/2.
+
+    Each start for a relief bus with room for 1
+
+    #  Joins at       Stranded  Above the best
+    1  Club                1/2               0  <- here
+    2  Docks                 1             1/2
+    3  Moor End            3/2               1
+       No relief bus       3/2               1
+
+    Both buses, with the relief bus from stop 1, Club
+
+    #  Stop         Risk  Waiting  Boarded  Left  On the bus  On relief
+    1  Club            0      3/2      3/2     0           1        1/2
+    2  Docks         1/2        2      3/2   1/2           1        1/2
+    3  Moor End        0        0        0     0           0          0
+       Whole route   1/2      7/2        3   1/2
+
+    The relief bus should join at stop 1, Club.
+    That cuts the average number stranded from 3/2 to 1/2.
+
+    """
+  expect_output("--exact -", route.replace("\n", "\r\n"), expected)
 }
 
 test "the whole route's risk counts a night once, however many stops go wrong" with scenarios {
