@@ -1,12 +1,9 @@
+import ./fraction { over }
 import ./helpers { plain_route }
 
 fn with_odds(all_odds: [Size]) -> Calendar {
   route = plain_route("capacity 2\nstop A | off 0 | waiting 1")
   Calendar { kinds: all_odds.map(odds => Kind { name: "K", odds: fraction.nat(odds), route }) }
-}
-
-fn over(count: Size, nights: Size) -> Fraction {
-  Fraction { numerator: fraction.nat(count), denominator: fraction.nat(nights) }
 }
 
 test "a kind counts by its odds, and not by how many nights it was counted over" {

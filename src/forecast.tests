@@ -44,7 +44,7 @@ test "every figure is the one from playing out every night" (small: SmallRoute) 
   expect_modeled_figures(small)
 }
 
-test "so is every figure on the model's busiest route" {
+test "every figure is the model's on its busiest route" {
   expect_modeled_figures(model.busiest_route())
 }
 

@@ -1,7 +1,7 @@
 type Small = Int where 0 <= it <= 1000
 type Divisor = Int where 1 <= it <= 1000
 
-fn over(numerator: Size, denominator: Size) -> Fraction {
+pub fn over(numerator: Size, denominator: Size) -> Fraction {
   Fraction { numerator: nat(numerator), denominator: nat(denominator) }
 }
 

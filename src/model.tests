@@ -64,7 +64,9 @@ pub data SmallRoute { capacity: Places, relief: Places?, stops: List<SmallStop> 
 
 pub fn SmallRoute.relief_capacity(self) -> Int { @relief else (@capacity / 2) }
 
-pub fn SmallRoute.file(self) -> Text { SmallCalendar { route: self, kinds: [] }.file() }
+pub fn SmallRoute.without_kinds(self) -> SmallCalendar { SmallCalendar { route: self, kinds: [] } }
+
+pub fn SmallRoute.file(self) -> Text { @without_kinds().file() }
 
 // On this kind of night, the route's last few stops are like these instead.
 pub data SmallKind { odds: Odds, last_stops: List<SmallStop> }
@@ -264,10 +266,21 @@ pub data Figures {
   risk_so_far: Ratio,
 }
 
-pub fn whole_risk(stops: [Figures]) -> Ratio { stops[stops.size - 1].risk_so_far }
-
 pub fn Figures.exact(self) -> List<Text> {
   [@risk, @waiting, @boarded, @left, @main_load, @relief_load].map(figure => figure.exact())
+}
+
+pub data WholeRoute { risk: Ratio, waiting: Ratio, boarded: Ratio, left: Ratio }
+
+pub fn whole_route(stops: [Figures]) -> WholeRoute {
+  var waiting = Ratio {}, boarded = Ratio {}, left = Ratio {}
+  for stop in stops {
+    waiting = waiting.plus(stop.waiting)
+    boarded = boarded.plus(stop.boarded)
+    left = left.plus(stop.left)
+  }
+
+  WholeRoute { risk: stops[stops.size - 1].risk_so_far, waiting, boarded, left }
 }
 
 pub fn SmallRoute.play(self, relief_start: Size?) -> List<Figures> {
@@ -291,14 +304,6 @@ pub fn SmallRoute.play(self, relief_start: Size?) -> List<Figures> {
   figures
 }
 
-pub fn SmallRoute.stranded(self, relief_start: Size?) -> Ratio { total_left(@play(relief_start)) }
-
-pub fn total_left(stops: [Figures]) -> Ratio {
-  var total = Ratio {}
-  for figures in stops { total = total.plus(figures.left) }
-  total
-}
-
 // A night is of one kind throughout, so each kind is played out by itself.
 pub fn SmallCalendar.play(self, relief_start: Size?) -> List<Figures> {
   kinds = @each_kind().map(((share, route)) => (share, route.play(relief_start)))
@@ -320,7 +325,17 @@ fn weighted(kinds: [(Ratio, List<Figures>)], figure: fn([Figures]) -> Ratio) -> 
 }
 
 pub fn SmallCalendar.stranded(self, relief_start: Size?) -> Ratio {
-  total_left(@play(relief_start))
+  whole_route(@play(relief_start)).left
+}
+
+pub fn SmallCalendar.stranded_by_start(self) -> List<Ratio> {
+  List.filled_by(@route.stops.size, start => @stranded(start))
+}
+
+// The index of the stop where the relief bus joins, or none if it isn't placed.
+pub fn SmallCalendar.relief_start(self) -> Size? {
+  if @stranded(none).above.is_zero() or @route.relief_capacity() == 0 { return none }
+  last_of_fewest(@stranded_by_start())
 }
 
 pub fn last_of_fewest(stranded: [Ratio]) -> Size {

@@ -61,7 +61,7 @@ test "each start strands as many as the model does, and none beats the one chose
   small: SmallRoute,
 ) {
   found = plan_of_file(small.file())
-  modeled = List.filled_by(small.stops.size, start => small.stranded(start))
+  modeled = small.without_kinds().stranded_by_start()
   expect found.stranded.map(people => people.exact()) == modeled.map(people => people.exact())
   expect not modeled.any(other => other.is_below(modeled[found.start]))
 }

@@ -86,7 +86,7 @@ test "kinds' names are the same if and only if they print alike" (first: Pieces,
   expect_compared_as_printed(names[0], names[1])
 }
 
-test "so a character is ignored inside a kind's name if and only if the report leaves it out" {
+test "a character is ignored inside a kind's name if and only if the report leaves it out" {
   for code in 0..=0xFFFF {
     char = Char.of(u32(code)) else continue
     if char.is_space() { continue }  // Some of these would end the line.
@@ -114,16 +114,13 @@ fn printed_tables(report: Str) -> List<List<Text>> {
 }
 
 fn modeled_stops(stops: [Figures], columns: Size) -> List<Text> {
-  var rows = List<Text>(), waiting = model.Ratio {}, boarded = model.Ratio {}, left = model.Ratio {}
+  var rows = List<Text>()
   for at, stop in stops {
     rows.push("{at + 1} S{at + 1} {stop.exact()[..columns].join(" ")}")
-    waiting = waiting.plus(stop.waiting)
-    boarded = boarded.plus(stop.boarded)
-    left = left.plus(stop.left)
   }
 
-  whole_risk = model.whole_risk(stops)
-  rows.push("Whole route {whole_risk.exact()} {waiting.exact()} {boarded.exact()} {left.exact()}")
+  model.WholeRoute { risk, waiting, boarded, left } = model.whole_route(stops)
+  rows.push("Whole route {risk.exact()} {waiting.exact()} {boarded.exact()} {left.exact()}")
   rows
 }
 
@@ -156,12 +153,13 @@ fn modeled_kinds(small: SmallCalendar, relief_start: Size?) -> List<List<Text>> 
 }
 
 fn modeled_kind(stops: [Figures]) -> Text {
-  "{model.whole_risk(stops).exact()} {model.total_left(stops).exact()}"
+  whole_route = model.whole_route(stops)
+  "{whole_route.risk.exact()} {whole_route.left.exact()}"
 }
 
 fn modeled_own_start(route: SmallRoute) -> Text {
-  if route.stranded(none).above.is_zero() { return "none" }
-  "{model.last_of_fewest(List.filled_by(route.stops.size, start => route.stranded(start))) + 1}"
+  start = route.without_kinds().relief_start() else return "none"
+  "{start + 1}"
 }
 
 // The claims stop at the figures, so this checks that each is printed in its own place.
@@ -185,7 +183,7 @@ fn expect_modeled_report(small: SmallCalendar) {
     return
   }
 
-  stranded = List.filled_by(small.route.stops.size, start => small.stranded(start))
+  stranded = small.stranded_by_start()
   best = model.last_of_fewest(stranded)
   expect stranded[best].is_below(stranded_alone)  // The report says that it "cuts" the average.
   expect printed_tables(report)
@@ -202,17 +200,17 @@ fn expect_modeled_report(small: SmallCalendar) {
 }
 
 test "the report has the model's figures, row by row" (small: SmallRoute) {
-  expect_modeled_report(SmallCalendar { route: small, kinds: [] })
+  expect_modeled_report(small.without_kinds())
 }
 
-test "so does the report on the model's busiest route" {
-  expect_modeled_report(SmallCalendar { route: model.busiest_route(), kinds: [] })
+test "the report has the model's figures on its busiest route" {
+  expect_modeled_report(model.busiest_route().without_kinds())
 }
 
-test "so does the report on a route with kinds of night" (small: SmallCalendar) {
+test "the report has the model's figures on a route with kinds of night" (small: SmallCalendar) {
   expect_modeled_report(small)
 }
 
-test "so does the report on kinds that would each choose a different start" {
+test "the report has the model's figures for kinds that would each choose a different start" {
   expect_modeled_report(model.varied_calendar())
 }

@@ -24,11 +24,11 @@ test "the risk is the one from playing out every night, from any start" (small: 
   expect_modeled_risks(small)
 }
 
-test "so is the risk on the model's busiest route" { expect_modeled_risks(model.busiest_route()) }
+test "the risk is the model's on its busiest route" { expect_modeled_risks(model.busiest_route()) }
 
 fn expect_modeled_risks(small: SmallRoute) {
-  expect risk_of(small.file(), none) == model.whole_risk(small.play(none)).exact()
+  expect risk_of(small.file(), none) == model.whole_route(small.play(none)).risk.exact()
   for start in 0..small.stops.size {
-    expect risk_of(small.file(), start) == model.whole_risk(small.play(start)).exact()
+    expect risk_of(small.file(), start) == model.whole_route(small.play(start)).risk.exact()
   }
 }

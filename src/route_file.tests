@@ -124,7 +124,7 @@ test "after off, a bare zero is fine, and so is a 1 that isn't bare" {
   expect rider_after("1%") == RiderOdds { gets_off: nat(1), stays_on: nat(99) }
 }
 
-test "a larger bare number after off is offered as a percentage" {
+test "a bare 5 after off is offered as a percentage" {
   expect complaint("stop A | off 5 | waiting 1")
     == `line 1: "5" isn't a chance from 0 to 1. For a percentage, write "5%"`
 }
@@ -311,7 +311,7 @@ test "a count for each night gives each its own, or is refused if any ; is lost"
   }
 }
 
-test "any other count of bare numbers is pooled, and so is an entry with any odds in it" {
+test "an entry is pooled unless it's just a bare number for each kind" {
   (kinds, numbers, last_odds) = (each(0..5), each(1..5), each("", ":1", ":0 9", " 9:0"))
   nights = List.filled_by(kinds, at => "night K{at}\n").join("")
   row = List.filled_by(numbers, people => "{people}").join(" ")

@@ -55,24 +55,18 @@ fn modeled_risk(risk: model.Ratio) -> Text {
 
 // Risk, Waiting and Left, at each stop and then for the whole route.
 fn modeled_figures(stops: [Figures]) -> List<[Text; 3]> {
-  var figures = List<[Text; 3]>(), waiting = model.Ratio {}
-  for stop in stops {
-    figures.push([modeled_risk(stop.risk), stop.waiting.four_places(), stop.left.four_places()])
-    waiting = waiting.plus(stop.waiting)
-  }
-
-  (risk, left) = (model.whole_risk(stops), model.total_left(stops))
-  figures.push([modeled_risk(risk), waiting.four_places(), left.four_places()])
+  whole = model.whole_route(stops)
+  var figures = stops.map(stop => modeled_fields(stop.risk, stop.waiting, stop.left))
+  figures.push(modeled_fields(whole.risk, whole.waiting, whole.left))
   figures
 }
 
-fn modeled_start(small: SmallCalendar) -> Size? {
-  if small.stranded(none).above.is_zero() or small.route.relief_capacity() == 0 { return none }
-  model.last_of_fewest(List.filled_by(small.route.stops.size, start => small.stranded(start)))
+fn modeled_fields(risk: model.Ratio, waiting: model.Ratio, left: model.Ratio) -> [Text; 3] {
+  [modeled_risk(risk), waiting.four_places(), left.four_places()]
 }
 
 fn expect_modeled_table(small: SmallCalendar) {
-  start = modeled_start(small)
+  start = small.relief_start()
   both = modeled_figures(small.play(start))
   var expected = List<Text>()
   for at, alone in modeled_figures(small.play(none)) {
@@ -88,6 +82,6 @@ test "the table has the model's figures and start, line by line" (small: SmallCa
   expect_modeled_table(small)
 }
 
-test "so does the table for kinds that would each choose a different start" {
+test "the table has the model's figures for kinds that would each choose a different start" {
   expect_modeled_table(model.varied_calendar())
 }
