@@ -2,10 +2,10 @@
 part proofs/calendar
 
 import big { Nat }
-import unicode
 import ./fraction { Fraction }
 import ./grid { value_at }
 import ./meaning { Figure, Question, risk_question }
+import ./names { plain_name }
 import ./ratio { Ratio }
 import ./route { Route }
 import ./tally { Tally }
@@ -22,16 +22,6 @@ pub fn Calendar.of_one_kind(take route: Route) -> Calendar {
 }
 
 pub fn Calendar.names_kinds(self) -> Bool { not @kinds[0].name.is_empty() }
-
-// The report leaves these out, so nobody can see whether a pasted name has one.
-const direction_marks: List<Text> = ["\u{200E}", "\u{200F}", "\u{61C}"]
-
-// Two names are for the same kind if they're equal in this form.
-pub fn plain_name(name: Str) -> Text {
-  var unmarked: Text = name
-  for mark in direction_marks { unmarked = unmarked.replace(mark, "") }
-  unicode.trim(unmarked)
-}
 
 // Returns none unless the route has a night line with this name.
 pub fn Calendar.kind_named(self, name: Str) -> read Kind? {

@@ -5,6 +5,7 @@ import ./calendar { Calendar, Kind }
 import ./findings { Findings }
 import ./forecast { Totals }
 import ./fraction { Fraction, is_written_exactly, is_written_rounded, nat }
+import ./names { printable }
 import ./ratio { Ratio }
 import ./relief { Plan }
 import ./route { Route }
@@ -189,9 +190,6 @@ spec fn is_first_of_highest(risks: [Ratio], at: Int) -> Bool {
 
 // It has the stop's number, since a route may call at the same place twice.
 fn stop_label(route: Route, at: Size) -> Text { "stop {at + 1}, {printable(route.stops[at].name)}" }
-
-// A table of one cell makes a name safe to print in just the way that the others do.
-pub fn printable(name: Text) -> Text { unicode.format_table([[name]], []).trim_end() }
 
 // The second column has names, and the others have numbers.
 fn aligned(rows: [List<Text>]) -> Text {

@@ -9,8 +9,9 @@ part proofs/route_file
 
 import unicode
 import ./boarding { Load }
-import ./calendar { Calendar, Kind, plain_name }
+import ./calendar { Calendar, Kind }
 import ./fraction { Fraction, number_in, whole_in }
+import ./names { plain_name }
 import ./ratio { Ratio }
 import ./route { Queue, RiderOdds, Route, Stop }
 

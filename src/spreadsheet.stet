@@ -3,8 +3,8 @@ import ./calendar { Calendar }
 import ./findings { Findings }
 import ./forecast { Totals }
 import ./fraction { Fraction, is_written_rounded, nat }
+import ./names { printable }
 import ./ratio { Ratio }
-import ./report
 
 type Line = [Text; 8]
 
@@ -80,7 +80,7 @@ fn stop_line(calendar: Calendar, findings: Findings, at: Size) -> Line {
 
   [
     "{at + 1}",
-    report.printable(calendar.layout().stops[at].name),
+    printable(calendar.layout().stops[at].name),
     chance(alone.risk()),
     four_places(alone.per_night(alone.waiting)),
     four_places(alone.per_night(alone.left)),

@@ -1,5 +1,6 @@
 import csv
 import ./model { Figures, SmallCalendar }
+import ./report
 import ./route_file
 
 // The lines after the heading.
