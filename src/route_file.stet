@@ -5,7 +5,7 @@
 //     night Quiet | odds 6
 //     night Match day
 //     stop Market Square | off 10% | waiting 2 5 ; 10:25% 20:50% 30:25%
-part proofs/route_file
+part proofs/route_file, route_file/mistakes, route_file/numbers, route_file/queues
 
 import unicode
 import ./boarding { Load }
@@ -14,102 +14,6 @@ import ./fraction { Fraction, number_in, whole_in }
 import ./names { plain_name }
 import ./ratio { Ratio }
 import ./route { Queue, RiderOdds, Route, Stop }
-
-// `line_number` is none if the mistake isn't in any one line.
-pub data Mistake { problem: Problem, line_number: Int? = none }
-
-pub type Problem =
-  | odd_line_ending
-  | unknown_line(Text)
-  | given_twice(Text)
-  | not_a_count(Text)
-  | count_too_large(Text)
-  | not_a_stop
-  | not_a_chance(Text)
-  | forgotten_percent(Int)
-  | not_odds(Text)
-  | wrong_total(Fraction)
-  | no_queues
-  | not_a_kind
-  | forgotten_bar(name: Text)
-  | kind_given_twice(Text)
-  | zero_odds
-  | wrong_total_of_kinds(Fraction)
-  | empty_entry(Text)
-  | wrong_entries(keyword: Text, entries: Size, kinds: Size)
-  | forgotten_semicolon(counts: List<Size>)
-  | zero_capacity
-  | relief_too_large
-  | no_capacity
-  | no_stops
-
-pub fn Mistake.message(self) -> Text {
-  place = if @line_number is some(number) { "line {number}: " } else { "" }
-  place + @problem.message()
-}
-
-fn Problem.message(self) -> Text {
-  match self {
-    :odd_line_ending => "it has an unusual line break. Save the file with LF or CR LF line endings"
-    :unknown_line(word) =>
-      "a line begins with capacity, relief, night, stop or #, and not \"{word}\""
-    :given_twice(word) => "there's already a {word} line"
-    :not_a_count(text) => "\"{text}\" isn't a whole number of people"
-    :count_too_large(text) => "{text} is too many people to count"
-    :not_a_stop => "write a stop as in \"stop Market Square | off 10% | waiting 2:25% 6:75%\""
-    :not_a_chance(text) => "\"{text}\" isn't a chance from 0 to 1, such as 25%, 0.25 or 1/4"
-    :forgotten_percent(1) => {
-      "a bare 1 after \"off\" could mean two things. "
-        + "Write \"1%\" for one rider in a hundred, or \"100%\" to empty the bus"
-    }
-    :forgotten_percent(number) =>
-      "\"{number}\" isn't a chance from 0 to 1. For a percentage, write \"{number}%\""
-    :not_odds(text) => "the odds in \"{text}\" should be a number such as 3, 25%, 0.25 or 1/4"
-    :wrong_total(total) => "the chances after \"waiting\" add up to {total.exact()}, and not to 1"
-    :no_queues => "some number waiting needs odds above 0. If nobody waits, write \"waiting 0\""
-    :not_a_kind => "write a kind of night as in \"night Match day\" or \"night Quiet | odds 6\""
-    :forgotten_bar(name) => {
-      "a \"|\" goes before the odds, as in \"night {with_bar(name)}\". "
-        + "If it's all a name, write \"night {name} | odds 1\""
-    }
-    :kind_given_twice(name) => {
-      "there's already a kind of night called \"{name}\". "
-        + "Give this one another name, or take it out"
-    }
-    :zero_odds => "a kind of night needs odds above 0"
-    :wrong_total_of_kinds(total) => {
-      "the chances of the kinds of night add up to {total.exact()}, and not to 1"
-    }
-    :empty_entry(keyword) => "an entry after \"{keyword}\" is empty"
-    :wrong_entries(keyword, entries, kinds) => {
-      named = kinds.with_noun("night line", "night lines")
-      "\"{keyword}\" has {entries} entries, but the route has {named}. "
-        + "Give one entry, or one for each kind of night"
-    }
-    :forgotten_semicolon(counts) => {
-      own = counts.map(count => "{count}").join(" ; ")
-      alike = counts.map(count => "{count}:1").join(" ")
-      "\"waiting\" has a number for each kind of night, but no \";\". "
-        + "Write \"{own}\" for each kind its own, or \"{alike}\" for all kinds alike"
-    }
-    :zero_capacity => "the bus needs room for at least one rider"
-    :relief_too_large => "the relief bus has to be smaller than the night bus"
-    :no_capacity => "the route needs a line such as \"capacity 40\""
-    :no_stops => "the route has no stops"
-  }
-}
-
-// Puts a "|" before the odds that a name ends with. If it doesn't end with any, gives an example.
-fn with_bar(name: Str) -> Text {
-  var words = unicode.words(name)
-  last = words.pop()
-  if words.last() == "odds" { _ = words.pop() }
-  if last is some(odds) and parse_odds(odds) is not none and not words.is_empty() {
-    "{words.join(" ")} | odds {odds}"
-  } else {
-    "Quiet | odds 6"
-  }
-}
 
 // What the lines so far have said.
 type Draft {
@@ -328,18 +232,6 @@ fn entry_for(kind: Size, kinds: Size, keyword: Str, entries: Size) -> Size {
   kind
 }
 
-fn parse_count(text: Str) -> Size {
-  claim succeeds == (whole_in(text) is some(count) and count <= Size.largest())
-  claim if succeeds { whole_in(text) == result }
-
-  if text.is_empty() or not is_digits(text) { fail Problem.not_a_count(text) }
-
-  number = text.to_int() else fail Problem.count_too_large(text)
-  Size.of(number) else fail Problem.count_too_large(text)
-}
-
-fn is_digits(text: Str) -> Bool { text.bytes.all(byte => byte.is_digit()) }
-
 fn parse_kind(text: Str) -> WrittenKind {
   claim if succeeds { is_kind_spelled(result, text) }
 
@@ -481,126 +373,4 @@ fn parse_rider_odds(text: Str) -> RiderOdds {
   chance = Fraction.parse(text) else fail Problem.not_a_chance(text)
   stays_on = chance.denominator.checked_sub(chance.numerator) else fail Problem.not_a_chance(text)
   RiderOdds { gets_off: chance.numerator, stays_on }
-}
-
-// The odds of a queue or of a kind of night: a whole number such as 3, or a chance such as 25%.
-type WrittenOdds { number: Fraction, is_chance: Bool }
-
-fn parse_odds(text: Str) -> WrittenOdds? {
-  claim if result is some(odds) { are_odds_spelled(odds, text) }
-
-  WrittenOdds { number: try Fraction.parse(text), is_chance: not is_digits(text) }
-}
-
-spec fn are_odds_spelled(odds: WrittenOdds, text: [u8]) -> Bool {
-  odds.is_chance == (whole_in(text) is none)
-    and number_in(text) is some(number)
-    and odds.number.value().same_as(number)
-}
-
-// Chances that don't make a certainty are a slip, which scaling them would hide.
-fn wrong_total(written: [WrittenOdds]) -> Fraction? {
-  claim (result is none) == adds_up(written)
-  claim if result is some(total) { total.value().same_as(written_total(written)) }
-
-  total = total_odds(written)
-  if written.any(odds => odds.is_chance) and total.compare(Fraction.whole(1)) != 0 {
-    total
-  } else {
-    none
-  }
-}
-
-fn total_odds(written: [WrittenOdds]) -> Fraction {
-  claim result.value().same_as(written_total(written))
-
-  numbers = written.map(odds => odds.number)
-  prove numbers.map(number => number.value()) == written.map(odds => odds.number.value())
-  fraction.sum(numbers)
-}
-
-spec fn written_total(written: [WrittenOdds]) -> Ratio {
-  ratio.total(written.map(odds => odds.number.value()))
-}
-
-// The odds come to exactly 1 if any of them is written as a chance.
-spec fn adds_up(written: [WrittenOdds]) -> Bool {
-  total = written_total(written)
-  total.above == total.below or not written.any(odds => odds.is_chance)
-}
-
-// A queue as it's written, such as 4:25%, 4:3, or just 4 for odds of 1.
-type WrittenQueue { people: Size, odds: WrittenOdds }
-
-fn parse_queue(word: Str) -> WrittenQueue {
-  claim if succeeds { is_spelled(result, word) }
-
-  (people, after_colon) = word.cut(':')
-  WrittenQueue {
-    people: parse_count(people),
-    odds: parse_odds(after_colon else "1") else fail Problem.not_odds(word),
-  }
-}
-
-spec fn is_spelled(queue: WrittenQueue, word: [u8]) -> Bool {
-  (people, after_colon) = word.cut(':')
-  whole_in(people) == queue.people and are_odds_spelled(queue.odds, after_colon else "1")
-}
-
-fn parse_waiting(entry: Str) -> List<Queue> {
-  claim if succeeds { is_waiting_in(result, entry) }
-
-  written = parse_each_queue(entry.words().list())
-  check_total(written.map(queue => queue.odds))
-  with_whole_odds(possible(written))
-}
-
-spec fn is_waiting_in(queues: [Queue], entry: [u8]) -> Bool {
-  opaque
-
-  any written: List<WrittenQueue> {
-    are_spelled(written, entry.word_list())
-      and adds_up(written.map(queue => queue.odds))
-      and written_total(written.map(queue => queue.odds)).above != 0
-      and is_in_proportion(queues, written.filter(queue => queue.odds.number.value().above != 0))
-  }
-}
-
-fn check_total(written: [WrittenOdds]) {
-  claim succeeds == (written_total(written).above != 0 and adds_up(written))
-
-  if total_odds(written).is_zero() { fail Problem.no_queues }
-  if wrong_total(written) is some(total) { fail Problem.wrong_total(total) }
-}
-
-fn parse_each_queue(words: [Str]) -> List<WrittenQueue> {
-  claim if succeeds { are_spelled(result, words) }
-
-  words.map(word => parse_queue(word))
-}
-
-spec fn are_spelled(written: [WrittenQueue], words: [[u8]]) -> Bool {
-  written.size == words.size and every at, word in words { is_spelled(written[at], word) }
-}
-
-fn possible(written: [WrittenQueue]) -> List<WrittenQueue> {
-  claim result == written.filter(queue => queue.odds.number.value().above != 0)
-
-  written.filter(queue => not queue.odds.number.is_zero())
-}
-
-// They're the same queues, and any two of them have the odds against each other that were written.
-spec fn is_in_proportion(queues: [Queue], written: [WrittenQueue]) -> Bool {
-  queues.map(queue => queue.people) == written.map(queue => queue.people)
-    and fraction.is_in_proportion(
-      queues.map(queue => queue.odds),
-      written.map(queue => queue.odds.number),
-    )
-}
-
-fn with_whole_odds(written: [WrittenQueue]) -> List<Queue> {
-  claim is_in_proportion(result, written)
-
-  odds = fraction.in_whole_numbers(written.map(queue => queue.odds.number))
-  List.filled_by(written.size, at => Queue { people: written[at].people, odds: odds[at] })
 }

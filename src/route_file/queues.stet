@@ -1,0 +1,78 @@
+// Reads one entry after "waiting", such as "2:25% 6:75%", as queues whose odds are whole numbers.
+part of route_file
+
+// A queue as it's written, such as 4:25%, 4:3, or just 4 for odds of 1.
+type WrittenQueue { people: Size, odds: WrittenOdds }
+
+fn parse_waiting(entry: Str) -> List<Queue> {
+  claim if succeeds { is_waiting_in(result, entry) }
+
+  written = parse_each_queue(entry.words().list())
+  check_total(written.map(queue => queue.odds))
+  with_whole_odds(possible(written))
+}
+
+fn parse_each_queue(words: [Str]) -> List<WrittenQueue> {
+  claim if succeeds { are_spelled(result, words) }
+
+  words.map(word => parse_queue(word))
+}
+
+fn parse_queue(word: Str) -> WrittenQueue {
+  claim if succeeds { is_spelled(result, word) }
+
+  (people, after_colon) = word.cut(':')
+  WrittenQueue {
+    people: parse_count(people),
+    odds: parse_odds(after_colon else "1") else fail Problem.not_odds(word),
+  }
+}
+
+fn check_total(written: [WrittenOdds]) {
+  claim succeeds == (written_total(written).above != 0 and adds_up(written))
+
+  if total_odds(written).is_zero() { fail Problem.no_queues }
+  if wrong_total(written) is some(total) { fail Problem.wrong_total(total) }
+}
+
+fn possible(written: [WrittenQueue]) -> List<WrittenQueue> {
+  claim result == written.filter(queue => queue.odds.number.value().above != 0)
+
+  written.filter(queue => not queue.odds.number.is_zero())
+}
+
+fn with_whole_odds(written: [WrittenQueue]) -> List<Queue> {
+  claim is_in_proportion(result, written)
+
+  odds = fraction.in_whole_numbers(written.map(queue => queue.odds.number))
+  List.filled_by(written.size, at => Queue { people: written[at].people, odds: odds[at] })
+}
+
+spec fn is_waiting_in(queues: [Queue], entry: [u8]) -> Bool {
+  opaque
+
+  any written: List<WrittenQueue> {
+    are_spelled(written, entry.word_list())
+      and adds_up(written.map(queue => queue.odds))
+      and written_total(written.map(queue => queue.odds)).above != 0
+      and is_in_proportion(queues, written.filter(queue => queue.odds.number.value().above != 0))
+  }
+}
+
+spec fn are_spelled(written: [WrittenQueue], words: [[u8]]) -> Bool {
+  written.size == words.size and every at, word in words { is_spelled(written[at], word) }
+}
+
+spec fn is_spelled(queue: WrittenQueue, word: [u8]) -> Bool {
+  (people, after_colon) = word.cut(':')
+  whole_in(people) == queue.people and are_odds_spelled(queue.odds, after_colon else "1")
+}
+
+// They're the same queues, and any two of them have the odds against each other that were written.
+spec fn is_in_proportion(queues: [Queue], written: [WrittenQueue]) -> Bool {
+  queues.map(queue => queue.people) == written.map(queue => queue.people)
+    and fraction.is_in_proportion(
+      queues.map(queue => queue.odds),
+      written.map(queue => queue.odds.number),
+    )
+}
