@@ -1,0 +1,34 @@
+// Reads what follows "night", such as "Quiet | odds 6".
+part of route_file
+
+type WrittenKind { name: Text, odds: WrittenOdds }
+
+fn parse_kind(text: Str) -> WrittenKind {
+  claim if succeeds { is_kind_spelled(result, text) }
+
+  (name, after_bar) = text.cut('|')
+  words = (after_bar else "odds 1").words().list()
+  ["odds", written] = words else fail Problem.not_a_kind
+  if name.is_blank() { fail Problem.not_a_kind }
+
+  plain = plain_name(name)
+  if after_bar is none and looks_like_odds(plain) { fail Problem.forgotten_bar(plain) }
+
+  odds = parse_odds(written) else fail Problem.not_odds(written)
+  if odds.number.is_zero() { fail Problem.zero_odds }
+  WrittenKind { name: name.trim(), odds }
+}
+
+fn looks_like_odds(name: Str) -> Bool { name.has('%') or unicode.words(name).has("odds") }
+
+spec fn are_kinds_spelled(kinds: [WrittenKind], texts: [[u8]]) -> Bool {
+  kinds.size == texts.size and every at, kind in kinds { is_kind_spelled(kind, texts[at]) }
+}
+
+spec fn is_kind_spelled(kind: WrittenKind, text: [u8]) -> Bool {
+  opaque
+
+  (name, after_bar) = text.cut('|')
+  words = (after_bar else "odds 1").word_list()
+  kind.name.bytes == name.trim() and words.size == 2 and are_odds_spelled(kind.odds, words[1])
+}

@@ -1,0 +1,100 @@
+// Once every line has been read, shares out the stops' entries among the kinds of night.
+part of route_file
+
+fn Draft.finish(self) -> Calendar {
+  claim if succeeds { @gives(result) }
+
+  main = @capacity else fail Mistake { problem: :no_capacity }
+  if @stops.is_empty() { fail Mistake { problem: :no_stops } }
+  if @relief is some(relief) and relief.capacity >= main {
+    fail Mistake { problem: :relief_too_large, line_number: relief.line_number }
+  }
+
+  capacity = Load { main, relief: @relief?.capacity else (main / 2) }
+  if @kinds.is_empty() { return Calendar.of_one_kind(@route_on(0, capacity)) }
+
+  if wrong_total(@kinds.map(kind => kind.odds)) is some(total) {
+    fail Mistake { problem: :wrong_total_of_kinds(total) }
+  }
+
+  odds = fraction.in_whole_numbers(@kinds.map(kind => kind.odds.number))
+  var kinds = List<Kind>()
+  for at, kind in @kinds {
+    invariant kinds.size == at and every done, found in kinds {
+      found.name == @kinds[done].name
+        and found.odds == odds[done]
+        and found.route.capacity == capacity
+        and @gives_stops(found.route.stops, done)
+    }
+
+    kinds.push(Kind { name: kind.name, odds: odds[at], route: @route_on(at, capacity) })
+  }
+
+  prove kinds.map(kind => kind.odds) == odds
+  Calendar { kinds }
+}
+
+fn Draft.route_on(self, kind: Size, capacity: Load) -> Route {
+  claim if succeeds {
+    result.capacity == capacity and @gives_stops(result.stops, kind)
+  }
+
+  stops = @stops.map(stop => {
+    stop.on(kind, @kinds.size) catch problem {
+      fail Mistake { problem, line_number: stop.line_number }
+    }
+  })
+
+  Route { stops, capacity }
+}
+
+// `kinds` is the number of night lines.
+fn WrittenStop.on(self, kind: Size, kinds: Size) -> Stop {
+  claim if succeeds { @gives(result, kind, kinds) }
+
+  if kinds >= 2 and @bare_counts == kinds {
+    fail Problem.forgotten_semicolon(@waiting[0].map(queue => queue.people))
+  }
+
+  Stop {
+    name: @name,
+    rider: @off[entry_for(kind, kinds, "off", @off.size)],
+    queues: @waiting[entry_for(kind, kinds, "waiting", @waiting.size)],
+  }
+}
+
+fn entry_for(kind: Size, kinds: Size, keyword: Str, entries: Size) -> Size {
+  if entries == 1 { return 0 }
+  if entries != kinds { fail Problem.wrong_entries(keyword, entries, kinds) }
+  kind
+}
+
+spec fn Draft.gives(self, calendar: Calendar) -> Bool {
+  kinds = calendar.kinds
+  has_kinds = if @kinds.is_empty() {
+    kinds.size == 1 and kinds[0].name.is_empty()
+  } else {
+    kinds.size == @kinds.size and are_kinds_of(kinds, @kinds)
+  }
+
+  has_kinds and every at, kind in kinds {
+    Load { main, relief } = kind.route.capacity
+    @capacity == main
+      and relief == (@relief?.capacity else (main / 2))
+      and @gives_stops(kind.route.stops, at)
+  }
+}
+
+spec fn Draft.gives_stops(self, stops: [Stop], kind: Int) -> Bool {
+  stops.size == @stops.size
+    and every at, stop in stops { @stops[at].gives(stop, kind, @kinds.size) }
+}
+
+spec fn WrittenStop.gives(self, stop: Stop, kind: Int, kinds: Int) -> Bool {
+  stop.name == @name
+    and (@off.size == 1 or @off.size == kinds)
+    and @off.get(if @off.size == 1 { 0 } else { kind }) == stop.rider
+    and (@waiting.size == 1 or @waiting.size == kinds)
+    and @waiting.get(if @waiting.size == 1 { 0 } else { kind }) == stop.queues
+    and (kinds < 2 or @bare_counts != kinds)
+}

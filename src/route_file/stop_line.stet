@@ -1,0 +1,108 @@
+// Reads what follows "stop", such as "Mill | off 10% | waiting 2 ; 8".
+part of route_file
+
+// `off` and `waiting` each have one entry for all kinds of night, or should have one for each.
+type WrittenStop {
+  name: Text,
+  off: List<RiderOdds>,
+  waiting: List<List<Queue>>,
+  bare_counts: Size,  // how many numbers follow "waiting", or 0 if there's a ";" or a ":"
+  line_number: Int,
+}
+
+fn parse_stop(text: Str, line_number: Int) -> WrittenStop {
+  claim if succeeds { is_stop_spelled(result, text) }
+
+  parts = text.split('|').list()
+  [name, off_part, waiting_part] = parts else fail Problem.not_a_stop
+  if name.is_blank() { fail Problem.not_a_stop }
+
+  off = parse_entries("off", off_part)
+  waiting = parse_entries("waiting", waiting_part)
+  is_bare = waiting.size == 1 and not waiting[0].has(':')
+  WrittenStop {
+    name: name.trim(),
+    off: off.map(entry => parse_off(entry)),
+    waiting: waiting.map(entry => parse_waiting(entry)),
+    bare_counts: if is_bare { waiting[0].words().list().size } else { 0 },
+    line_number,
+  }
+}
+
+fn parse_entries(keyword: Str, part: Str) -> List<Str> {
+  claim if succeeds { result == entries_in(keyword, part) }
+
+  text = part.trim()
+  if text.words().first() != keyword { fail Problem.not_a_stop }
+
+  entries = text.trim_prefix(keyword).trim().split(';').list()
+  if entries.size > 1 and entries.any(entry => entry.is_blank()) {
+    fail Problem.empty_entry(keyword)
+  }
+
+  entries
+}
+
+fn parse_off(entry: Str) -> RiderOdds {
+  claim if succeeds { is_off_in(result, entry) }
+
+  words = entry.words().list()
+  [chance] = words else fail Problem.not_a_stop
+  if is_digits(chance) and chance.to_int() is some(number) and 1 <= number <= 100 {
+    fail Problem.forgotten_percent(number)
+  }
+
+  parse_rider_odds(chance)
+}
+
+fn parse_rider_odds(text: Str) -> RiderOdds {
+  claim succeeds == (number_in(text) is some(chance) and chance.above <= chance.below)
+  claim if succeeds {
+    number_in(text) is some(chance) and chance.same_as(result.chance_of_getting_off())
+  }
+
+  chance = Fraction.parse(text) else fail Problem.not_a_chance(text)
+  stays_on = chance.denominator.checked_sub(chance.numerator) else fail Problem.not_a_chance(text)
+  RiderOdds { gets_off: chance.numerator, stays_on }
+}
+
+spec fn are_stops_spelled(stops: [WrittenStop], texts: [[u8]]) -> Bool {
+  stops.size == texts.size and every at, stop in stops { is_stop_spelled(stop, texts[at]) }
+}
+
+spec fn is_stop_spelled(stop: WrittenStop, text: [u8]) -> Bool {
+  opaque
+
+  [name, off_part, waiting_part] = text.parts('|') else return false
+  (off, waiting) = (entries_in("off", off_part), entries_in("waiting", waiting_part))
+  stop.name.bytes == name.trim()
+    and stop.off.size == off.size
+    and (every at, rider in stop.off { is_off_in(rider, off[at]) })
+    and stop.bare_counts == bare_counts_in(waiting)
+    and stop.waiting.size == waiting.size
+    and every at, queues in stop.waiting { is_waiting_in(queues, waiting[at]) }
+}
+
+spec fn entries_in(keyword: [u8], part: [u8]) -> [[u8]] {
+  rest = rest_after(keyword, part.trim()) else return []
+  rest.parts(';')
+}
+
+spec fn is_off_in(rider: RiderOdds, entry: [u8]) -> Bool {
+  opaque
+
+  words = entry.word_list()
+  words.size == 1
+    and number_in(words[0]) is some(chance)
+    and chance.same_as(rider.chance_of_getting_off())
+    and not is_bare_number(words[0])
+}
+
+// Such a number could be a chance, a percentage or a count of riders. Only for 0 do those agree.
+spec fn is_bare_number(text: [u8]) -> Bool { whole_in(text) is some(whole) and whole != 0 }
+
+// How many numbers are waiting, if there's just one entry and it gives no odds, or else 0. As many
+// as there are kinds could be meant as one for each, so they're never pooled.
+spec fn bare_counts_in(entries: [[u8]]) -> Int {
+  if entries.size == 1 and not entries[0].has(':') { entries[0].word_list().size } else { 0 }
+}
