@@ -44,7 +44,7 @@ fn Draft.add(edit self, line: Str, line_number: Int) {
   }
 }
 
-spec fn is_known(line: [u8]) -> Bool {
+spec fn is_known_line(line: [u8]) -> Bool {
   word = line.word_list().first() else return true
   word == "capacity"
     or word == "relief"

@@ -4,7 +4,7 @@ part of route_file
 type WrittenKind { name: Text, odds: WrittenOdds }
 
 fn parse_kind(text: Str) -> WrittenKind {
-  claim if succeeds { is_kind_spelled(result, text) }
+  claim if succeeds { result.is_read_from(text) }
 
   (name, after_bar) = text.cut('|')
   words = (after_bar else "odds 1").words().list()
@@ -21,14 +21,14 @@ fn parse_kind(text: Str) -> WrittenKind {
 
 fn looks_like_odds(name: Str) -> Bool { name.has('%') or unicode.words(name).has("odds") }
 
-spec fn are_kinds_spelled(kinds: [WrittenKind], texts: [[u8]]) -> Bool {
-  kinds.size == texts.size and every at, kind in kinds { is_kind_spelled(kind, texts[at]) }
+spec fn are_night_lines_read(kinds: [WrittenKind], texts: [[u8]]) -> Bool {
+  kinds.size == texts.size and every at, kind in kinds { kind.is_read_from(texts[at]) }
 }
 
-spec fn is_kind_spelled(kind: WrittenKind, text: [u8]) -> Bool {
+spec fn WrittenKind.is_read_from(self, text: [u8]) -> Bool {
   opaque
 
   (name, after_bar) = text.cut('|')
   words = (after_bar else "odds 1").word_list()
-  kind.name.bytes == name.trim() and words.size == 2 and are_odds_spelled(kind.odds, words[1])
+  @name.bytes == name.trim() and words.size == 2 and @odds.is_read_from(words[1])
 }

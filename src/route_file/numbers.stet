@@ -17,14 +17,14 @@ fn is_digits(text: Str) -> Bool { text.bytes.all(byte => byte.is_digit()) }
 type WrittenOdds { number: Fraction, is_chance: Bool }
 
 fn parse_odds(text: Str) -> WrittenOdds? {
-  claim if result is some(odds) { are_odds_spelled(odds, text) }
+  claim if result is some(odds) { odds.is_read_from(text) }
 
   WrittenOdds { number: try Fraction.parse(text), is_chance: not is_digits(text) }
 }
 
 // Chances that don't make a certainty are a slip, which scaling them would hide.
 fn wrong_total(written: [WrittenOdds]) -> Fraction? {
-  claim (result is none) == adds_up(written)
+  claim (result is none) == odds_add_up(written)
   claim if result is some(total) { total.value().same_as(written_total(written)) }
 
   total = total_odds(written)
@@ -43,14 +43,14 @@ fn total_odds(written: [WrittenOdds]) -> Fraction {
   fraction.sum(numbers)
 }
 
-spec fn are_odds_spelled(odds: WrittenOdds, text: [u8]) -> Bool {
-  odds.is_chance == (whole_in(text) is none)
+spec fn WrittenOdds.is_read_from(self, text: [u8]) -> Bool {
+  @is_chance == (whole_in(text) is none)
     and number_in(text) is some(number)
-    and odds.number.value().same_as(number)
+    and @number.value().same_as(number)
 }
 
 // The odds come to exactly 1 if any of them is written as a chance.
-spec fn adds_up(written: [WrittenOdds]) -> Bool {
+spec fn odds_add_up(written: [WrittenOdds]) -> Bool {
   total = written_total(written)
   total.above == total.below or not written.any(odds => odds.is_chance)
 }

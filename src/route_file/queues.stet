@@ -5,7 +5,7 @@ part of route_file
 type WrittenQueue { people: Size, odds: WrittenOdds }
 
 fn parse_waiting(entry: Str) -> List<Queue> {
-  claim if succeeds { is_waiting_in(result, entry) }
+  claim if succeeds { are_queues_in(result, entry) }
 
   written = parse_each_queue(entry.words().list())
   check_total(written.map(queue => queue.odds))
@@ -13,13 +13,13 @@ fn parse_waiting(entry: Str) -> List<Queue> {
 }
 
 fn parse_each_queue(words: [Str]) -> List<WrittenQueue> {
-  claim if succeeds { are_spelled(result, words) }
+  claim if succeeds { are_queue_words_read(result, words) }
 
   words.map(word => parse_queue(word))
 }
 
 fn parse_queue(word: Str) -> WrittenQueue {
-  claim if succeeds { is_spelled(result, word) }
+  claim if succeeds { result.is_read_from(word) }
 
   (people, after_colon) = word.cut(':')
   WrittenQueue {
@@ -29,7 +29,7 @@ fn parse_queue(word: Str) -> WrittenQueue {
 }
 
 fn check_total(written: [WrittenOdds]) {
-  claim succeeds == (written_total(written).above != 0 and adds_up(written))
+  claim succeeds == (written_total(written).above != 0 and odds_add_up(written))
 
   if total_odds(written).is_zero() { fail Problem.no_queues }
   if wrong_total(written) is some(total) { fail Problem.wrong_total(total) }
@@ -42,34 +42,38 @@ fn possible(written: [WrittenQueue]) -> List<WrittenQueue> {
 }
 
 fn with_whole_odds(written: [WrittenQueue]) -> List<Queue> {
-  claim is_in_proportion(result, written)
+  claim are_queues_in_proportion(result, written)
 
   odds = fraction.in_whole_numbers(written.map(queue => queue.odds.number))
   List.filled_by(written.size, at => Queue { people: written[at].people, odds: odds[at] })
 }
 
-spec fn is_waiting_in(queues: [Queue], entry: [u8]) -> Bool {
+// They're the entry's queues whose odds are above 0, and the entry's odds add up.
+spec fn are_queues_in(queues: [Queue], entry: [u8]) -> Bool {
   opaque
 
   any written: List<WrittenQueue> {
-    are_spelled(written, entry.word_list())
-      and adds_up(written.map(queue => queue.odds))
+    are_queue_words_read(written, entry.word_list())
+      and odds_add_up(written.map(queue => queue.odds))
       and written_total(written.map(queue => queue.odds)).above != 0
-      and is_in_proportion(queues, written.filter(queue => queue.odds.number.value().above != 0))
+      and are_queues_in_proportion(
+        queues,
+        written.filter(queue => queue.odds.number.value().above != 0),
+      )
   }
 }
 
-spec fn are_spelled(written: [WrittenQueue], words: [[u8]]) -> Bool {
-  written.size == words.size and every at, word in words { is_spelled(written[at], word) }
+spec fn are_queue_words_read(written: [WrittenQueue], words: [[u8]]) -> Bool {
+  written.size == words.size and every at, word in words { written[at].is_read_from(word) }
 }
 
-spec fn is_spelled(queue: WrittenQueue, word: [u8]) -> Bool {
+spec fn WrittenQueue.is_read_from(self, word: [u8]) -> Bool {
   (people, after_colon) = word.cut(':')
-  whole_in(people) == queue.people and are_odds_spelled(queue.odds, after_colon else "1")
+  whole_in(people) == @people and @odds.is_read_from(after_colon else "1")
 }
 
 // They're the same queues, and any two of them have the odds against each other that were written.
-spec fn is_in_proportion(queues: [Queue], written: [WrittenQueue]) -> Bool {
+spec fn are_queues_in_proportion(queues: [Queue], written: [WrittenQueue]) -> Bool {
   queues.map(queue => queue.people) == written.map(queue => queue.people)
     and fraction.is_in_proportion(
       queues.map(queue => queue.odds),

@@ -2,7 +2,7 @@
 part of route_file
 
 fn Draft.finish(self) -> Calendar {
-  claim if succeeds { @gives(result) }
+  claim if succeeds { @becomes(result) }
 
   main = @capacity else fail Mistake { problem: :no_capacity }
   if @stops.is_empty() { fail Mistake { problem: :no_stops } }
@@ -24,7 +24,7 @@ fn Draft.finish(self) -> Calendar {
       found.name == @kinds[done].name
         and found.odds == odds[done]
         and found.route.capacity == capacity
-        and @gives_stops(found.route.stops, done)
+        and @shares_out_stops(found.route.stops, done)
     }
 
     kinds.push(Kind { name: kind.name, odds: odds[at], route: @route_on(at, capacity) })
@@ -36,7 +36,7 @@ fn Draft.finish(self) -> Calendar {
 
 fn Draft.route_on(self, kind: Size, capacity: Load) -> Route {
   claim if succeeds {
-    result.capacity == capacity and @gives_stops(result.stops, kind)
+    result.capacity == capacity and @shares_out_stops(result.stops, kind)
   }
 
   stops = @stops.map(stop => {
@@ -50,7 +50,7 @@ fn Draft.route_on(self, kind: Size, capacity: Load) -> Route {
 
 // `kinds` is the number of night lines.
 fn WrittenStop.on(self, kind: Size, kinds: Size) -> Stop {
-  claim if succeeds { @gives(result, kind, kinds) }
+  claim if succeeds { @shares_out(result, kind, kinds) }
 
   if kinds >= 2 and @bare_counts == kinds {
     fail Problem.forgotten_semicolon(@waiting[0].map(queue => queue.people))
@@ -58,39 +58,40 @@ fn WrittenStop.on(self, kind: Size, kinds: Size) -> Stop {
 
   Stop {
     name: @name,
-    rider: @off[entry_for(kind, kinds, "off", @off.size)],
-    queues: @waiting[entry_for(kind, kinds, "waiting", @waiting.size)],
+    rider: @off[entry_index(kind, kinds, "off", @off.size)],
+    queues: @waiting[entry_index(kind, kinds, "waiting", @waiting.size)],
   }
 }
 
-fn entry_for(kind: Size, kinds: Size, keyword: Str, entries: Size) -> Size {
+fn entry_index(kind: Size, kinds: Size, keyword: Str, entries: Size) -> Size {
   if entries == 1 { return 0 }
   if entries != kinds { fail Problem.wrong_entries(keyword, entries, kinds) }
   kind
 }
 
-spec fn Draft.gives(self, calendar: Calendar) -> Bool {
+spec fn Draft.becomes(self, calendar: Calendar) -> Bool {
   kinds = calendar.kinds
   has_kinds = if @kinds.is_empty() {
     kinds.size == 1 and kinds[0].name.is_empty()
   } else {
-    kinds.size == @kinds.size and are_kinds_of(kinds, @kinds)
+    kinds.size == @kinds.size and keep_names_and_odds(kinds, @kinds)
   }
 
   has_kinds and every at, kind in kinds {
     Load { main, relief } = kind.route.capacity
     @capacity == main
       and relief == (@relief?.capacity else (main / 2))
-      and @gives_stops(kind.route.stops, at)
+      and @shares_out_stops(kind.route.stops, at)
   }
 }
 
-spec fn Draft.gives_stops(self, stops: [Stop], kind: Int) -> Bool {
+spec fn Draft.shares_out_stops(self, stops: [Stop], kind: Int) -> Bool {
   stops.size == @stops.size
-    and every at, stop in stops { @stops[at].gives(stop, kind, @kinds.size) }
+    and every at, stop in stops { @stops[at].shares_out(stop, kind, @kinds.size) }
 }
 
-spec fn WrittenStop.gives(self, stop: Stop, kind: Int, kinds: Int) -> Bool {
+// The stop has this kind's entries, out of those that were written.
+spec fn WrittenStop.shares_out(self, stop: Stop, kind: Int, kinds: Int) -> Bool {
   stop.name == @name
     and (@off.size == 1 or @off.size == kinds)
     and @off.get(if @off.size == 1 { 0 } else { kind }) == stop.rider

@@ -11,7 +11,7 @@ type WrittenStop {
 }
 
 fn parse_stop(text: Str, line_number: Int) -> WrittenStop {
-  claim if succeeds { is_stop_spelled(result, text) }
+  claim if succeeds { result.is_read_from(text) }
 
   parts = text.split('|').list()
   [name, off_part, waiting_part] = parts else fail Problem.not_a_stop
@@ -66,21 +66,22 @@ fn parse_rider_odds(text: Str) -> RiderOdds {
   RiderOdds { gets_off: chance.numerator, stays_on }
 }
 
-spec fn are_stops_spelled(stops: [WrittenStop], texts: [[u8]]) -> Bool {
-  stops.size == texts.size and every at, stop in stops { is_stop_spelled(stop, texts[at]) }
+spec fn are_stop_lines_read(stops: [WrittenStop], texts: [[u8]]) -> Bool {
+  stops.size == texts.size and every at, stop in stops { stop.is_read_from(texts[at]) }
 }
 
-spec fn is_stop_spelled(stop: WrittenStop, text: [u8]) -> Bool {
+// It has the line's name, and every one of its entries.
+spec fn WrittenStop.is_read_from(self, text: [u8]) -> Bool {
   opaque
 
   [name, off_part, waiting_part] = text.parts('|') else return false
   (off, waiting) = (entries_in("off", off_part), entries_in("waiting", waiting_part))
-  stop.name.bytes == name.trim()
-    and stop.off.size == off.size
-    and (every at, rider in stop.off { is_off_in(rider, off[at]) })
-    and stop.bare_counts == bare_counts_in(waiting)
-    and stop.waiting.size == waiting.size
-    and every at, queues in stop.waiting { is_waiting_in(queues, waiting[at]) }
+  @name.bytes == name.trim()
+    and @off.size == off.size
+    and (every at, rider in @off { is_off_in(rider, off[at]) })
+    and @bare_counts == bare_counts_in(waiting)
+    and @waiting.size == waiting.size
+    and every at, queues in @waiting { are_queues_in(queues, waiting[at]) }
 }
 
 spec fn entries_in(keyword: [u8], part: [u8]) -> [[u8]] {
