@@ -9,7 +9,8 @@
 // This file says what's promised of a whole route. Each part does one job, and ends with the spec
 // functions that its own claims use.
 part route_file/lines, route_file/night_line, route_file/stop_line, route_file/queues
-part route_file/numbers, route_file/sharing, route_file/mistakes, proofs/route_file
+part route_file/numbers, route_file/sharing, route_file/slips, route_file/mistakes
+part proofs/route_file
 
 import unicode
 import ./boarding { Load }
@@ -94,7 +95,7 @@ spec fn is_stop_for_kind(stop: Stop, text: [u8], kind: Int, kinds: Int) -> Bool 
     and is_off_in(stop.rider, off)
     and entry_for_kind(entries_in("waiting", waiting_part), kind, kinds) is some(waiting)
     and are_queues_in(stop.queues, waiting)
-    and (kinds < 2 or bare_counts_in(entries_in("waiting", waiting_part)) != kinds)
+    and not is_row_of_kinds(bare_counts_in(entries_in("waiting", waiting_part)), kinds)
 }
 
 // There has to be one entry for all kinds, or one for each.

@@ -102,6 +102,7 @@ test "a mistake in a line is refused, with that line's number" {
     ("stop A | off 25 | waiting 1", :forgotten_percent(25)),
     ("stop A | off 100 | waiting 1", :forgotten_percent(100)),
     ("stop A | off 101 | waiting 1", :not_a_chance("101")),
+    ("stop A | off 99999999999999999999 | waiting 1", :not_a_chance("99999999999999999999")),
     ("stop A | off 1/0 | waiting 1", :not_a_chance("1/0")),
     ("stop A | off 0 | waiting", :no_queues),
     ("stop A | off 0 | waiting 3:0", :no_queues),

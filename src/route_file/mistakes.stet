@@ -17,7 +17,7 @@ pub type Problem =
   | wrong_total(Fraction)
   | no_queues
   | not_a_kind
-  | forgotten_bar(name: Text)
+  | forgotten_bar(text: Text, name_and_odds: (Text, Text)?)
   | kind_given_twice(Text)
   | zero_odds
   | wrong_total_of_kinds(Fraction)
@@ -54,9 +54,10 @@ fn Problem.message(self) -> Text {
     :wrong_total(total) => "the chances after \"waiting\" add up to {total.exact()}, and not to 1"
     :no_queues => "some number waiting needs odds above 0. If nobody waits, write \"waiting 0\""
     :not_a_kind => "write a kind of night as in \"night Match day\" or \"night Quiet | odds 6\""
-    :forgotten_bar(name) => {
-      "a \"|\" goes before the odds, as in \"night {with_bar(name)}\". "
-        + "If it's all a name, write \"night {name} | odds 1\""
+    :forgotten_bar(text, name_and_odds) => {
+      (name, odds) = name_and_odds else ("Quiet", "6")
+      "a \"|\" goes before the odds, as in \"night {name} | odds {odds}\". "
+        + "If it's all a name, write \"night {text} | odds 1\""
     }
     :kind_given_twice(name) => {
       "there's already a kind of night called \"{name}\". "
@@ -82,17 +83,5 @@ fn Problem.message(self) -> Text {
     :relief_too_large => "the relief bus has to be smaller than the night bus"
     :no_capacity => "the route needs a line such as \"capacity 40\""
     :no_stops => "the route has no stops"
-  }
-}
-
-// Puts a "|" before the odds that a name ends with. If it doesn't end with any, gives an example.
-fn with_bar(name: Str) -> Text {
-  var words = unicode.words(name)
-  last = words.pop()
-  if words.last() == "odds" { _ = words.pop() }
-  if last is some(odds) and parse_odds(odds) is not none and not words.is_empty() {
-    "{words.join(" ")} | odds {odds}"
-  } else {
-    "Quiet | odds 6"
   }
 }

@@ -10,16 +10,12 @@ fn parse_kind(text: Str) -> WrittenKind {
   words = (after_bar else "odds 1").words().list()
   ["odds", written] = words else fail Problem.not_a_kind
   if name.is_blank() { fail Problem.not_a_kind }
-
-  plain = plain_name(name)
-  if after_bar is none and looks_like_odds(plain) { fail Problem.forgotten_bar(plain) }
+  if after_bar is none { refuse_forgotten_bar(name) }
 
   odds = parse_odds(written) else fail Problem.not_odds(written)
   if odds.number.is_zero() { fail Problem.zero_odds }
   WrittenKind { name: name.trim(), odds }
 }
-
-fn looks_like_odds(name: Str) -> Bool { name.has('%') or unicode.words(name).has("odds") }
 
 spec fn are_night_lines_read(kinds: [WrittenKind], texts: [[u8]]) -> Bool {
   kinds.size == texts.size and every at, kind in kinds { kind.is_read_from(texts[at]) }

@@ -52,10 +52,7 @@ fn Draft.route_on(self, kind: Size, capacity: Load) -> Route {
 fn WrittenStop.on(self, kind: Size, kinds: Size) -> Stop {
   claim if succeeds { @shares_out(result, kind, kinds) }
 
-  if kinds >= 2 and @bare_counts == kinds {
-    fail Problem.forgotten_semicolon(@waiting[0].map(queue => queue.people))
-  }
-
+  @refuse_forgotten_semicolon(kinds)
   Stop {
     name: @name,
     rider: @off[entry_index(kind, kinds, "off", @off.size)],
@@ -97,5 +94,5 @@ spec fn WrittenStop.shares_out(self, stop: Stop, kind: Int, kinds: Int) -> Bool 
     and @off.get(if @off.size == 1 { 0 } else { kind }) == stop.rider
     and (@waiting.size == 1 or @waiting.size == kinds)
     and @waiting.get(if @waiting.size == 1 { 0 } else { kind }) == stop.queues
-    and (kinds < 2 or @bare_counts != kinds)
+    and not is_row_of_kinds(@bare_counts, kinds)
 }

@@ -6,7 +6,7 @@ type WrittenStop {
   name: Text,
   off: List<RiderOdds>,
   waiting: List<List<Queue>>,
-  bare_counts: Size,  // how many numbers follow "waiting", or 0 if there's a ";" or a ":"
+  bare_counts: Size?,  // how many numbers follow "waiting", or none if there's a ";" or a ":"
   line_number: Int,
 }
 
@@ -19,12 +19,11 @@ fn parse_stop(text: Str, line_number: Int) -> WrittenStop {
 
   off = parse_entries("off", off_part)
   waiting = parse_entries("waiting", waiting_part)
-  is_bare = waiting.size == 1 and not waiting[0].has(':')
   WrittenStop {
     name: name.trim(),
     off: off.map(entry => parse_off(entry)),
     waiting: waiting.map(entry => parse_waiting(entry)),
-    bare_counts: if is_bare { waiting[0].words().list().size } else { 0 },
+    bare_counts: count_bare_numbers(waiting),
     line_number,
   }
 }
@@ -48,10 +47,7 @@ fn parse_off(entry: Str) -> RiderOdds {
 
   words = entry.words().list()
   [chance] = words else fail Problem.not_a_stop
-  if is_digits(chance) and chance.to_int() is some(number) and 1 <= number <= 100 {
-    fail Problem.forgotten_percent(number)
-  }
-
+  refuse_forgotten_percent(chance)
   parse_rider_odds(chance)
 }
 
@@ -97,13 +93,4 @@ spec fn is_off_in(rider: RiderOdds, entry: [u8]) -> Bool {
     and number_in(words[0]) is some(chance)
     and chance.same_as(rider.chance_of_getting_off())
     and not is_bare_number(words[0])
-}
-
-// Such a number could be a chance, a percentage or a count of riders. Only for 0 do those agree.
-spec fn is_bare_number(text: [u8]) -> Bool { whole_in(text) is some(whole) and whole != 0 }
-
-// How many numbers are waiting, if there's just one entry and it gives no odds, or else 0. As many
-// as there are kinds could be meant as one for each, so they're never pooled.
-spec fn bare_counts_in(entries: [[u8]]) -> Int {
-  if entries.size == 1 and not entries[0].has(':') { entries[0].word_list().size } else { 0 }
 }
