@@ -11,29 +11,30 @@ import ./route { Route }
 import ./tally { Tally }
 
 // `odds` is against the other kinds, and `route` has this kind's queues and chances of getting off.
-pub data Kind { name: Text, odds: Nat, route: Route } where not odds.is_zero()
+pub data Kind { name: Text?, odds: Nat, route: Route } where not odds.is_zero()
 
-// If a route names no kinds, all its nights are of one kind, whose name is empty.
+// If a route names no kinds, all its nights are of one kind, which has no name.
 pub data Calendar { kinds: List<Kind> }
-  where kinds.size > 0 and kinds.all(kind => kind.route.is_laid_out_as(kinds[0].route))
+  where kinds.size > 0 and kinds.all(kind => kind.route.is_laid_out_as(kinds[0].route)),
+    kinds.size == 1 or kinds.all(kind => kind.name is not none)
 
 pub fn Calendar.of_one_kind(take route: Route) -> Calendar {
-  Calendar { kinds: [Kind { name: "", odds: fraction.nat(1), route }] }
+  Calendar { kinds: [Kind { name: none, odds: fraction.nat(1), route }] }
 }
 
-pub fn Calendar.names_kinds(self) -> Bool { not @kinds[0].name.is_empty() }
+pub fn Calendar.names_kinds(self) -> Bool { @kinds[0].name is not none }
 
 // Returns none unless the route has a night line with this name.
 pub fn Calendar.kind_named(self, name: Str) -> read Kind? {
-  claim (result is not none)
-    == (@names_kinds() and @kinds.any(kind => plain_name(kind.name) == plain_name(name)))
-  claim if result is some(kind) {
-    plain_name(kind.name) == plain_name(name) and @kinds.has(kind)
-  }
+  claim (result is not none) == @kinds.any(kind => kind.is_called(name))
+  claim if result is some(kind) { kind.is_called(name) and @kinds.has(kind) }
 
-  if not @names_kinds() { return none }
   wanted = plain_name(name)
-  @kinds.first_where(kind => plain_name(kind.name) == wanted)
+  @kinds.first_where(kind => kind.name is some(own) and plain_name(own) == wanted)
+}
+
+spec fn Kind.is_called(self, name: Str) -> Bool {
+  @name is some(own) and plain_name(own) == plain_name(name)
 }
 
 // The chance that a night is of this kind.

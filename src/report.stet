@@ -61,7 +61,8 @@ pub fn write(calendar: Calendar, precision: Precision) -> Text {
 
 // The report if every night were of this kind.
 pub fn write_kind(kind: Kind, precision: Precision) -> Text {
-  "Night: {printable(kind.name)}\n\n{write(Calendar.of_one_kind(kind.route), precision)}"
+  name = kind.name else panic("only a kind with a name can be asked for")
+  "Night: {printable(name)}\n\n{write(Calendar.of_one_kind(kind.route), precision)}"
 }
 
 fn relief_paragraphs(
@@ -142,7 +143,8 @@ fn kinds_table(calendar: Calendar, alone: Forecasts, placed: Plan?, precision: P
   }
 
   for at, kind in calendar.kinds {
-    var row: List<Text> = ["{at + 1}", kind.name, precision.chance(calendar.share(at))]
+    name = kind.name else panic("only a route that names its kinds has a table of them")
+    var row: List<Text> = ["{at + 1}", name, precision.chance(calendar.share(at))]
     row.append(kind_cells(alone.kinds[at], precision))
     if placed is some(plan) {
       row.append(kind_cells(plan.forecasts.kinds[at], precision))

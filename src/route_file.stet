@@ -55,8 +55,6 @@ spec fn is_calendar_in(calendar: Calendar, lines: [[u8]]) -> Bool {
 
 // The kinds have the names that are written, and odds in the same proportions.
 spec fn are_kinds_in(kinds: [Kind], texts: [[u8]]) -> Bool {
-  if texts.is_empty() { return kinds.size == 1 and kinds[0].name.is_empty() }
-
   any written: List<WrittenKind> {
     are_night_lines_read(written, texts) and keep_names_and_odds(kinds, written)
   }

@@ -156,7 +156,7 @@ const with_kinds = """
   stop Mill | off 10% ; 1/2 | waiting 3
   """
 
-fn kinds_of(lines: Str) -> List<(Text, Text)> {
+fn kinds_of(lines: Str) -> List<(Text?, Text)> {
   kinds = parse("capacity 4\nstop A | off 0 | waiting 1\n{lines}").kinds
   kinds.map(kind => (kind.name, kind.odds.decimal()))
 }

@@ -5,8 +5,8 @@ part of route_file
 type Draft {
   capacity: Size? = none,
   relief: Relief? = none,
-  kinds: List<WrittenKind> = [],
-  plain_names: Set<Text> = Set(),  // of those kinds
+  kinds: List<WrittenKind> = [WrittenKind.unnamed()],  // until the first night line replaces it
+  plain_names: Set<Text> = Set(),                      // of those kinds
   stops: List<WrittenStop> = [],
 }
 
@@ -35,9 +35,9 @@ fn Draft.add(edit self, line: Str, line_number: Int) {
     }
     "night" => {
       kind = parse_kind(rest)
-      name = plain_name(kind.name)
+      name = plain_name(kind.name else panic("a night line has a name"))
       if not @plain_names.add(name) { fail Problem.kind_given_twice(name) }
-      @kinds.push(kind)
+      if @kinds[0].name is none { @kinds = [kind] } else { @kinds.push(kind) }
     }
     "stop" => @stops.push(parse_stop(rest, line_number))
     else => fail Problem.unknown_line(keyword)

@@ -22,7 +22,7 @@ pub type Problem =
   | zero_odds
   | wrong_total_of_kinds(Fraction)
   | empty_entry(Text)
-  | wrong_entries(keyword: Text, entries: Size, kinds: Size)
+  | wrong_entries(keyword: Text, entries: Size, night_lines: Size)
   | forgotten_semicolon(counts: List<Size>)
   | zero_capacity
   | relief_too_large
@@ -68,8 +68,8 @@ fn Problem.message(self) -> Text {
       "the chances of the kinds of night add up to {total.exact()}, and not to 1"
     }
     :empty_entry(keyword) => "an entry after \"{keyword}\" is empty"
-    :wrong_entries(keyword, entries, kinds) => {
-      named = kinds.with_noun("night line", "night lines")
+    :wrong_entries(keyword, entries, night_lines) => {
+      named = night_lines.with_noun("night line", "night lines")
       "\"{keyword}\" has {entries} entries, but the route has {named}. "
         + "Give one entry, or one for each kind of night"
     }

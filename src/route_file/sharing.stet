@@ -11,8 +11,6 @@ fn Draft.finish(self) -> Calendar {
   }
 
   capacity = Load { main, relief: @relief?.capacity else (main / 2) }
-  if @kinds.is_empty() { return Calendar.of_one_kind(@route_on(0, capacity)) }
-
   if wrong_total(@kinds.map(kind => kind.odds)) is some(total) {
     fail Mistake { problem: :wrong_total_of_kinds(total) }
   }
@@ -40,19 +38,17 @@ fn Draft.route_on(self, kind: Size, capacity: Load) -> Route {
   }
 
   stops = @stops.map(stop => {
-    stop.on(kind, @kinds.size) catch problem {
-      fail Mistake { problem, line_number: stop.line_number }
-    }
+    stop.on(kind, @kinds) catch problem { fail Mistake { problem, line_number: stop.line_number } }
   })
 
   Route { stops, capacity }
 }
 
-// `kinds` is the number of night lines.
-fn WrittenStop.on(self, kind: Size, kinds: Size) -> Stop {
-  claim if succeeds { @shares_out(result, kind, kinds) }
+// The stop as it is on one kind of night. `kind` is an index in `kinds`.
+fn WrittenStop.on(self, kind: Size, kinds: [WrittenKind]) -> Stop {
+  claim if succeeds { @shares_out(result, kind, kinds.size) }
 
-  @refuse_forgotten_semicolon(kinds)
+  @refuse_forgotten_semicolon(kinds.size)
   Stop {
     name: @name,
     rider: @off[entry_index(kind, kinds, "off", @off.size)],
@@ -60,21 +56,17 @@ fn WrittenStop.on(self, kind: Size, kinds: Size) -> Stop {
   }
 }
 
-fn entry_index(kind: Size, kinds: Size, keyword: Str, entries: Size) -> Size {
+fn entry_index(kind: Size, kinds: [WrittenKind], keyword: Str, entries: Size) -> Size {
   if entries == 1 { return 0 }
-  if entries != kinds { fail Problem.wrong_entries(keyword, entries, kinds) }
-  kind
+  if entries == kinds.size { return kind }
+
+  night_lines = kinds.count(written => written.name is not none)
+  fail Problem.wrong_entries(keyword, entries, night_lines)
 }
 
 spec fn Draft.becomes(self, calendar: Calendar) -> Bool {
   kinds = calendar.kinds
-  has_kinds = if @kinds.is_empty() {
-    kinds.size == 1 and kinds[0].name.is_empty()
-  } else {
-    kinds.size == @kinds.size and keep_names_and_odds(kinds, @kinds)
-  }
-
-  has_kinds and every at, kind in kinds {
+  kinds.size == @kinds.size and keep_names_and_odds(kinds, @kinds) and every at, kind in kinds {
     Load { main, relief } = kind.route.capacity
     @capacity == main
       and relief == (@relief?.capacity else (main / 2))
