@@ -78,20 +78,22 @@ fn main() -> u8 {
   }
 
   text = contents.utf8() else return Failure.unreadable.report("the route isn't UTF-8 text")
-  calendar = route_file.parse(text) catch e { return Failure.mistake_in_route.report(e.message()) }
-  precision: report.Precision = if options.exact { :exact } else { :rounded }
-  output = if options.night is some(name) {
+  var calendar = route_file.parse(text) catch e {
+    return Failure.mistake_in_route.report(e.message())
+  }
+
+  var only_night: Text? = none
+  if options.night is some(name) {
     kind = calendar.kind_named(name)
       else return Failure.unknown_kind.report("the route has no kind of night called \"{name}\"")
-    if options.csv {
-      spreadsheet.write(Calendar.of_one_kind(kind.route))
-    } else {
-      report.write_kind(kind, precision)
-    }
-  } else if options.csv {
+    only_night = kind.name
+    calendar = Calendar.of_one_kind(kind.route)
+  }
+
+  output = if options.csv {
     spreadsheet.write(calendar)
   } else {
-    report.write(calendar, precision)
+    report.write(calendar, if options.exact { :exact } else { :rounded }, only_night)
   }
 
   io.with_stdout(print => print(output)) catch e {

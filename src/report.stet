@@ -1,7 +1,7 @@
 // Writes the forecast for a supervisor to read.
 import unicode
 import ./all_nights { Forecast, Forecasts }
-import ./calendar { Calendar, Kind }
+import ./calendar { Calendar }
 import ./findings { Findings }
 import ./forecast { Totals }
 import ./fraction { Fraction, is_written_exactly, is_written_rounded, nat }
@@ -13,7 +13,8 @@ import ./tally { Tally }
 
 pub type Precision = rounded | exact
 
-pub fn write(calendar: Calendar, precision: Precision) -> Text {
+// If the calendar has been narrowed to one kind, `only_night` is its name, for a heading.
+pub fn write(calendar: Calendar, precision: Precision, only_night: Text? = none) -> Text {
   spec truly_stranded = calendar.stranded(none)
 
   // The report never says that all is well, or goes without a relief bus, if anyone can be left.
@@ -41,6 +42,8 @@ pub fn write(calendar: Calendar, precision: Precision) -> Text {
     "Risk is the chance that someone is left. The rest are people on an average night.\n",
   ]
 
+  if only_night is some(name) { paragraphs.insert(0, "Night: {printable(name)}\n") }
+
   if stranded_alone.is_zero() {
     paragraphs.push("Nobody is ever left behind, so no relief bus is needed.\n")
   } else if placed is some(plan) {
@@ -57,12 +60,6 @@ pub fn write(calendar: Calendar, precision: Precision) -> Text {
   }
 
   paragraphs.join("\n")
-}
-
-// The report if every night were of this kind.
-pub fn write_kind(kind: Kind, precision: Precision) -> Text {
-  name = kind.name else panic("only a kind with a name can be asked for")
-  "Night: {printable(name)}\n\n{write(Calendar.of_one_kind(kind.route), precision)}"
 }
 
 fn relief_paragraphs(

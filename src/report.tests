@@ -50,7 +50,9 @@ test "whatever a name holds, it's printed safely, and the same way everywhere" {
 test "a kind's name is made safe to print in the same way, in the table and in a heading" {
   calendar = route_file.parse("capacity 2\nnight A\u{1B}[2J\u{200F}\nstop S | off 0 | waiting 4")
   expect write(calendar, :rounded).contains("\n1  A\u{FFFD}[2J  ")
-  expect write_kind(calendar.kinds[0], :rounded).starts_with("Night: A\u{FFFD}[2J\n\n")
+  kind = calendar.kinds[0]
+  expect write(Calendar.of_one_kind(kind.route), :rounded, kind.name)
+    .starts_with("Night: A\u{FFFD}[2J\n\n")
 }
 
 test "no relief bus is placed if nobody is ever left" {
