@@ -12,13 +12,16 @@ pub data Findings {
   placed: Plan?,  // none if no relief bus is placed
 }
 
-// The figures are those with no relief bus, and with one from the chosen start. It's placed just
-// when it has room, and someone can be left.
+// A relief bus is placed just when it has room, and someone can be left.
+pub spec fn needs_relief_bus(calendar: Calendar) -> Bool {
+  calendar.stranded(none).above != 0 and calendar.layout().capacity.relief > 0
+}
+
+// The figures are those with no relief bus, and with one from the chosen start if it's needed.
 pub spec fn Findings.are_true(self, calendar: Calendar) -> Bool {
-  truly_stranded = calendar.stranded(none)
   @alone.are_true(calendar, none)
-    and @stranded_alone.value().same_as(truly_stranded)
-    and (@placed is none) == (truly_stranded.above == 0 or calendar.layout().capacity.relief == 0)
+    and @stranded_alone.value().same_as(calendar.stranded(none))
+    and (@placed is not none) == needs_relief_bus(calendar)
     and if @placed is some(plan) { is_true_plan(plan, calendar) } else { true }
 }
 
@@ -28,7 +31,7 @@ spec fn is_true_plan(plan: Plan, calendar: Calendar) -> Bool {
   plan.stranded.size == stops
     and plan.start < stops
     and plan.forecasts.are_true(calendar, plan.start)
-    and plan.fewest().value().same_as(fewest)
+    and plan.stranded[plan.start].value().same_as(fewest)
     and every other in 0..stops { not calendar.stranded(other).is_below(fewest) }
 }
 
@@ -37,6 +40,7 @@ pub fn Findings.start(self) -> Size? { @placed?.start }
 
 pub fn Findings.of(calendar: Calendar) -> Findings {
   claim result.are_true(calendar)
+  claim (relief.plan(calendar, _) called) == needs_relief_bus(calendar)
 
   alone = all_nights.without_relief(calendar)
   stranded_alone = forecast.stranded(alone.overall.tallies)

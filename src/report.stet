@@ -1,8 +1,8 @@
 // Writes the forecast for a supervisor to read.
 import unicode
-import ./all_nights { Forecast, Forecasts }
+import ./all_nights { Forecast }
 import ./calendar { Calendar }
-import ./findings { Findings }
+import ./findings { Findings, needs_relief_bus }
 import ./forecast { Totals }
 import ./fraction { Fraction, is_written_exactly, is_written_rounded, nat }
 import ./names { printable }
@@ -19,8 +19,7 @@ pub fn write(calendar: Calendar, precision: Precision, only_night: Text? = none)
 
   // The report never says that all is well, or goes without a relief bus, if anyone can be left.
   claim (worst_stop called) == (truly_stranded.above != 0)
-  claim (relief.plan(calendar, _) called)
-    == (truly_stranded.above != 0 and calendar.layout().capacity.relief > 0)
+  claim (relief_paragraphs called) == needs_relief_bus(calendar)
 
   // The riskiest stop, and the figure that the relief bus cuts, are those of the night bus alone.
   claim before worst_stop(_, shown, _) { shown.is_true_overall(calendar, none) }
@@ -28,14 +27,11 @@ pub fn write(calendar: Calendar, precision: Precision, only_night: Text? = none)
 
   // The kinds' figures are those with no relief bus, and with one from the chosen start.
   claim (kinds_table called) == calendar.names_kinds()
-  claim before kinds_table(_, shown, placed, _) {
-    shown.are_true(calendar, none)
-      and (placed is none) == (truly_stranded.above == 0 or calendar.layout().capacity.relief == 0)
-      and if placed is some(plan) { plan.forecasts.are_true(calendar, plan.start) } else { true }
-  }
+  claim before kinds_table(_, shown, _) { shown.are_true(calendar) }
 
   route = calendar.layout()
-  Findings { alone, stranded_alone, placed } = Findings.of(calendar)
+  findings = Findings.of(calendar)
+  Findings { alone, stranded_alone, placed } = findings
   var paragraphs: List<Text> = [
     "The night bus alone, with room for {route.capacity.main}\n",
     stops_table(route, alone.overall, precision),
@@ -46,17 +42,18 @@ pub fn write(calendar: Calendar, precision: Precision, only_night: Text? = none)
 
   if stranded_alone.is_zero() {
     paragraphs.push("Nobody is ever left behind, so no relief bus is needed.\n")
-  } else if placed is some(plan) {
-    paragraphs.push(worst_stop(route, alone.overall, precision))
-    paragraphs.append(relief_paragraphs(route, plan, stranded_alone, precision))
   } else {
     paragraphs.push(worst_stop(route, alone.overall, precision))
-    paragraphs.push("No relief bus was tried, since its capacity is 0.\n")
+    if placed is some(plan) {
+      paragraphs.append(relief_paragraphs(route, plan, stranded_alone, precision))
+    } else {
+      paragraphs.push("No relief bus was tried, since its capacity is 0.\n")
+    }
   }
 
   if calendar.names_kinds() {
     paragraphs.push("Each kind of night\n")
-    paragraphs.push(kinds_table(calendar, alone, placed, precision))
+    paragraphs.push(kinds_table(calendar, findings, precision))
   }
 
   paragraphs.join("\n")
@@ -132,8 +129,8 @@ fn stops_table(
   aligned(rows)
 }
 
-// `placed` is none if no relief bus was placed.
-fn kinds_table(calendar: Calendar, alone: Forecasts, placed: Plan?, precision: Precision) -> Text {
+fn kinds_table(calendar: Calendar, findings: Findings, precision: Precision) -> Text {
+  Findings { alone, placed, .. } = findings
   var rows: List<List<Text>> = [["#", "Night", "Share", "Risk", "Stranded"]]
   if placed is not none {
     rows[0].append(["Risk with relief", "Stranded with relief", "Own start"])
