@@ -1,5 +1,6 @@
 import ./calendar { Kind }
 import ./helpers { plain_route }
+import ./fraction
 
 fn kind_with(name: Str, waiting: Int) -> Kind {
   stop = "stop A | off 0 | waiting {waiting}\n"

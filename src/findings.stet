@@ -1,5 +1,5 @@
 // All that's worked out about a route, before any of it is written down.
-import ./all_nights { Forecasts }
+import ./all_nights { AllNights }
 import ./calendar { Calendar }
 import ./forecast
 import ./fraction { Fraction }
@@ -7,7 +7,7 @@ import ./ratio
 import ./relief { Plan }
 
 pub data Findings {
-  alone: Forecasts,
+  alone: AllNights,
   stranded_alone: Fraction,
   placed: Plan?,  // none if no relief bus is placed
 }

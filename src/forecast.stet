@@ -1,16 +1,53 @@
-// Follows the odds of every possible load along the route. The two buses' loads are tracked
-// together, since the relief bus fills up on just those nights when the main bus does.
+// The forecast for one kind of night, from following the odds of every possible load along the
+// route. The two buses' loads are tracked together, since the relief bus fills up on just those
+// nights when the main bus does.
 part proofs/forecast
 
 import big { Nat }
+import parallel
 import ./alighting
 import ./boarding { Load, board }
 import ./fraction { Fraction, nat }
 import ./grid { Grid, row_total, rows_total }
-import ./meaning { Figure, Question, capacity_at, stranded_question }
+import ./meaning { Figure, Question, capacity_at, risk_question }
 import ./ratio { Ratio }
+import ./risk
 import ./route { Queue, Route, Stop, odds_total, people_total, ways }
 import ./tally { Tally }
+
+pub data Forecast {
+  tallies: List<Tally>,  // one for each stop
+  risk: Fraction,        // the chance that someone is left at any of them
+}
+
+pub fn Forecast.leaves_nobody(self) -> Bool { @risk.is_zero() }
+
+pub spec fn Forecast.is_true(self, route: Route, relief_start: Size?) -> Bool {
+  opaque
+  is_true_forecast(@tallies, route, relief_start)
+    and @risk.value().same_as(risk_question(route, relief_start).answer())
+}
+
+pub fn Forecast.of(route: Route, relief_start: Size?) -> Forecast {
+  claim result.is_true(route, relief_start)
+
+  (tallies, whole_risk) = parallel.both_complete(
+    () => follow(route, relief_start),
+    () => risk.on_whole_route(route, relief_start),
+  )
+
+  Forecast { tallies, risk: whole_risk }
+}
+
+// The relief bus changes nothing on a kind of night that never leaves anyone.
+pub fn Forecast.with_relief(self, route: Route, start: Size) -> Forecast {
+  proved require @is_true(route, none)
+  claim result.is_true(route, start)
+
+  if not @leaves_nobody() { return Forecast.of(route, start) }
+  proof @holds_with_relief(route, start)
+  self
+}
 
 // The buses between two stops: out of so many equally likely nights, how many have each load.
 pub type Buses { pub readonly loads: Grid, pub readonly nights: Nat }

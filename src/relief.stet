@@ -9,21 +9,21 @@ part proofs/relief
 import big { Nat }
 import parallel
 import ./alighting
-import ./all_nights { Forecast, Forecasts }
+import ./all_nights { AllNights }
 import ./boarding { Load, board }
 import ./calendar { Calendar }
-import ./forecast { Buses }
+import ./forecast { Buses, Forecast }
 import ./fraction { Fraction, is_less, nat }
 import ./grid { Grid }
 import ./meaning { Figure, Question, stranded_question }
-import ./ratio { Ratio }
+import ./ratio
 import ./route { Queue, Route, Stop }
 
 pub data Plan {
   // the average for the whole route on all nights, if it joins at each stop
   stranded: List<Fraction>,
   start: Size,             // the index of the best of those stops
-  forecasts: Forecasts,    // if it joins there
+  forecasts: AllNights,    // if it joins there
   own_starts: List<Size>,  // the best start for each kind of night by itself
 }
 
@@ -31,7 +31,7 @@ pub fn Plan.fewest(self) -> read Fraction { @stranded[@start] }
 
 // The relief bus is timetabled, so it has one start for all kinds of night. `alone` is the forecast
 // without it.
-pub fn plan(calendar: Calendar, alone: Forecasts) -> Plan {
+pub fn plan(calendar: Calendar, alone: AllNights) -> Plan {
   proved require alone.are_true(calendar, none)
 
   spec stops = calendar.layout().stops.size
@@ -128,7 +128,7 @@ fn mix_start(calendar: Calendar, by_kind: [List<Fraction>], start: Size) -> Frac
   mixed
 }
 
-fn stranded_by_kind(calendar: Calendar, alone: Forecasts) -> List<List<Fraction>> {
+fn stranded_by_kind(calendar: Calendar, alone: AllNights) -> List<List<Fraction>> {
   proved require alone.are_true(calendar, none)
   claim are_true_by_kind(result, calendar)
 

@@ -1,9 +1,9 @@
 // Writes the forecast for a supervisor to read.
 import unicode
-import ./all_nights { Forecast }
+import ./all_nights { is_true_overall }
 import ./calendar { Calendar }
 import ./findings { Findings, needs_relief_bus }
-import ./forecast { Totals }
+import ./forecast { Forecast, Totals }
 import ./fraction { Fraction, is_written_exactly, is_written_rounded, nat }
 import ./names { printable }
 import ./ratio { Ratio }
@@ -22,7 +22,7 @@ pub fn write(calendar: Calendar, precision: Precision, only_night: Text? = none)
   claim (relief_paragraphs called) == needs_relief_bus(calendar)
 
   // The riskiest stop, and the figure that the relief bus cuts, are those of the night bus alone.
-  claim before worst_stop(_, shown, _) { shown.is_true_overall(calendar, none) }
+  claim before worst_stop(_, shown, _) { is_true_overall(shown, calendar, none) }
   claim before relief_paragraphs(_, _, stranded, _) { stranded.value().same_as(truly_stranded) }
 
   // The kinds' figures are those with no relief bus, and with one from the chosen start.

@@ -74,7 +74,7 @@ proof fn mix_is_true(
   require are_true_kinds(kinds, calendar, relief_start), are_mixes(tallies, calendar, kinds)
   require overall.risk.value().same_as(calendar.weighted(risks))
 
-  claim overall.is_true_overall(calendar, relief_start)
+  claim is_true_overall(overall, calendar, relief_start)
 
   calendar.weighting_keeps_value(overall.risk.value(), risks, calendar.risks(relief_start))
   prove every figure: Figure {
@@ -105,26 +105,17 @@ proof fn mix_is_true(
   }
 }
 
-proof fn Forecast.holds_with_relief(self, route: Route, start: Size) {
-  require @is_true(route, none), @leaves_nobody()
-  claim @is_true(route, start)
-
-  meaning.relief_changes_nothing(risk_question(route, start))
-  prove every question: Question {
-    if question.route == route { question.answer() == question.alone().answer() }
-  } by {
-    // The relief bus is never boarded, so this holds for any figure at any stop.
-    meaning.relief_changes_nothing(question)
-  }
-}
-
-pub proof fn Forecast.true_risk_is_within_bounds(self, calendar: Calendar, relief_start: Size?) {
-  require @is_true_overall(calendar, relief_start)
-  claim @is_within_bounds()
+pub proof fn true_risk_is_within_bounds(
+  overall: Forecast,
+  calendar: Calendar,
+  relief_start: Size?,
+) {
+  require is_true_overall(overall, calendar, relief_start)
+  claim is_within_bounds(overall)
 
   risks = calendar.risks(relief_start)
-  prove every at, tally in @tallies {
-    not @risk.value().is_below(tally.average(:someone_left))
+  prove every at, tally in overall.tallies {
+    not overall.risk.value().is_below(tally.average(:someone_left))
   } by {
     here = calendar.answers(relief_start, :someone_left, at)
     prove every kind, chance in here { not risks[kind].is_below(chance) } by {
@@ -134,7 +125,7 @@ pub proof fn Forecast.true_risk_is_within_bounds(self, calendar: Calendar, relie
     // What holds on each kind of night holds on all of them together.
     calendar.weighting_keeps_order(here, risks)
     ratio.same_order(
-      @risk.value(),
+      overall.risk.value(),
       tally.average(:someone_left),
       calendar.weighted(risks),
       calendar.weighted(here),

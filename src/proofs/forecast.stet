@@ -287,3 +287,16 @@ proof fn totals_balance(tallies: [Tally], waiting: Ratio, boarded: Ratio, left: 
 
   totals_share_a_denominator(tallies)
 }
+
+proof fn Forecast.holds_with_relief(self, route: Route, start: Size) {
+  require @is_true(route, none), @leaves_nobody()
+  claim @is_true(route, start)
+
+  meaning.relief_changes_nothing(risk_question(route, start))
+  prove every question: Question {
+    if question.route == route { question.answer() == question.alone().answer() }
+  } by {
+    // The relief bus is never boarded, so this holds for any figure at any stop.
+    meaning.relief_changes_nothing(question)
+  }
+}
