@@ -33,13 +33,6 @@ pub spec fn is_true_overall(overall: Forecast, calendar: Calendar, relief_start:
     }
 }
 
-// The whole route's risk is never below any stop's, nor above their sum.
-pub spec fn is_within_bounds(overall: Forecast) -> Bool {
-  (every tally in overall.tallies {
-    not overall.risk.value().is_below(tally.average(:someone_left))
-  }) and not forecast.total(overall.tallies, :someone_left).is_below(overall.risk.value())
-}
-
 pub fn without_relief(calendar: Calendar) -> AllNights {
   claim result.are_true(calendar, none)
 
@@ -88,4 +81,48 @@ fn mix_stop(calendar: Calendar, kinds: [Forecast], at: Int) -> Tally {
   tallies = kinds.map(kind => kind.tallies[at])
   prove every figure: Figure { averages(tallies, figure) == at_stop(kinds, at, figure) }
   calendar.mix_tallies(tallies)
+}
+
+// The whole route's risk is never below any stop's, nor above their sum.
+pub spec fn is_within_bounds(overall: Forecast) -> Bool {
+  (every tally in overall.tallies {
+    not overall.risk.value().is_below(tally.average(:someone_left))
+  }) and not forecast.total(overall.tallies, :someone_left).is_below(overall.risk.value())
+}
+
+// This proves the bounds in rule 8 of NOTES.md, for every forecast over all nights that's shown.
+// It's a promise to the user and not a step in another proof, so keep it though nothing calls it.
+pub proof fn true_risk_is_within_bounds(
+  overall: Forecast,
+  calendar: Calendar,
+  relief_start: Size?,
+) {
+  require is_true_overall(overall, calendar, relief_start)
+  claim is_within_bounds(overall)
+
+  risks = calendar.risks(relief_start)
+  prove every at, tally in overall.tallies {
+    not overall.risk.value().is_below(tally.average(:someone_left))
+  } by {
+    here = calendar.answers(relief_start, :someone_left, at)
+    prove every kind, chance in here { not risks[kind].is_below(chance) } by {
+      meaning.risk_is_within_bounds(calendar.kinds[kind].route, relief_start, at)
+    }
+
+    // What holds on each kind of night holds on all of them together.
+    calendar.weighting_keeps_order(here, risks)
+    ratio.same_order(
+      overall.risk.value(),
+      tally.average(:someone_left),
+      calendar.weighted(risks),
+      calendar.weighted(here),
+    )
+  }
+
+  sums = calendar.answers(relief_start, :someone_left, none)
+  prove every kind, chance in risks { not sums[kind].is_below(chance) } by {
+    meaning.risk_is_within_bounds(calendar.kinds[kind].route, relief_start, 0)
+  }
+
+  calendar.weighting_keeps_order(risks, sums)
 }

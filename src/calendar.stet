@@ -55,6 +55,13 @@ pub spec fn Calendar.weighted(self, figures: [Ratio]) -> Ratio {
   by_odds(@kinds, figures).over(odds_total(@kinds))
 }
 
+// This proves, for rule 7 of NOTES.md, that a route without night lines has its one kind's figures.
+// It's a promise to the user and not a step in another proof, so keep it though nothing calls it.
+pub proof fn Calendar.one_kind_changes_nothing(self, figure: Ratio) {
+  require @kinds.size == 1
+  claim @weighted([figure]).same_as(figure)
+}
+
 spec fn by_odds(kinds: [Kind], figures: [Ratio]) -> Ratio {
   last = kinds.size - 1
   figure = figures.get(last) else return Ratio.zero()

@@ -119,7 +119,12 @@ pub spec fn is_step(
   tally: Tally,
   leaving: Buses,
 ) -> Bool {
-  if question.ends_when_left or not question.calls_at(at, stop, capacity) { return true }
+  // The loads count every night, even one on which someone has been left, so they can't answer a
+  // question that ends there. risk.stet answers that one, and `Question.is_for` leaves it out.
+  if question.ends_when_left { return true }
+
+  // Nor does this call say anything about another stop, or about buses too full for the route.
+  if not question.calls_at(at, stop, capacity) { return true }
   if not arriving.loads.fullest.fits(question.route.capacity) { return true }
 
   here = share_of_answer(question, at, tally)

@@ -104,38 +104,3 @@ proof fn mix_is_true(
     calendar.weighting_keeps_value(tally.average(figure), here, answers)
   }
 }
-
-pub proof fn true_risk_is_within_bounds(
-  overall: Forecast,
-  calendar: Calendar,
-  relief_start: Size?,
-) {
-  require is_true_overall(overall, calendar, relief_start)
-  claim is_within_bounds(overall)
-
-  risks = calendar.risks(relief_start)
-  prove every at, tally in overall.tallies {
-    not overall.risk.value().is_below(tally.average(:someone_left))
-  } by {
-    here = calendar.answers(relief_start, :someone_left, at)
-    prove every kind, chance in here { not risks[kind].is_below(chance) } by {
-      meaning.risk_is_within_bounds(calendar.kinds[kind].route, relief_start, at)
-    }
-
-    // What holds on each kind of night holds on all of them together.
-    calendar.weighting_keeps_order(here, risks)
-    ratio.same_order(
-      overall.risk.value(),
-      tally.average(:someone_left),
-      calendar.weighted(risks),
-      calendar.weighted(here),
-    )
-  }
-
-  sums = calendar.answers(relief_start, :someone_left, none)
-  prove every kind, chance in risks { not sums[kind].is_below(chance) } by {
-    meaning.risk_is_within_bounds(calendar.kinds[kind].route, relief_start, 0)
-  }
-
-  calendar.weighting_keeps_order(risks, sums)
-}

@@ -151,9 +151,3 @@ pub proof fn Calendar.weighting_keeps_zero(self, figures: [Ratio]) {
 
   by_odds_is_zero(@kinds, figures)
 }
-
-// A route without night lines has just the figures that it would have if there were no kinds.
-pub proof fn Calendar.one_kind_changes_nothing(self, figure: Ratio) {
-  require @kinds.size == 1
-  claim @weighted([figure]).same_as(figure)
-}
