@@ -7,7 +7,7 @@ import ./boarding { Load }
 import ./fraction { nat }
 import ./grid { Grid, row_total, rows_total, value_at }
 import ./meaning { Question }
-import ./route { RiderOdds, odds_total, ways }
+import ./route { RiderOdds, queue_odds_total, ways }
 
 // Nothing here divides. Instead, a grid's numbers all grow by this factor, which is the number of
 // equally likely ways that the riders of the fullest buses could decide.
@@ -201,7 +201,7 @@ pub spec fn carries_back(
   if not are_costs_on_boarding(costs, nights, question, at) { return true }
 
   lots = ways(rider, costs.fullest.relief) * ways(rider, costs.fullest.main)
-  are_costs_on_arrival(arriving, nights * odds_total(stop.queues) * lots, question, at)
+  are_costs_on_arrival(arriving, nights * queue_odds_total(stop.queues) * lots, question, at)
 }
 
 pub spec fn are_costs_on_boarding(costs: Grid, nights: Int, question: Question, at: Int) -> Bool {

@@ -1,7 +1,7 @@
 // Who gets on at one stop on one night, once the riders for that stop have got off.
 
 // A number of people for each bus: those on board, or the most that it may carry. A relief bus that
-// hasn't joined the route has a capacity of 0.
+// hasn't joined the route has a capacity of 0. Here and elsewhere, `main` is for the night bus.
 pub data Load { main: Size, relief: Size }
 
 pub data Boarding {
@@ -37,7 +37,7 @@ pub spec fn Boarding.outcome(self) -> Outcome {
   Outcome { main: @load.main, relief: @load.relief, boarded: @boarded, left: @left }
 }
 
-// The main bus takes all that it can, and the relief bus behind it takes those who were refused.
+// The night bus takes all that it can, and the relief bus behind it takes those who were refused.
 pub fn board(load: Load, capacity: Load, waiting: Size) -> Boarding {
   require load.fits(capacity)
 

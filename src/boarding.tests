@@ -1,6 +1,6 @@
 const both_buses = Load { main: 10, relief: 4 }
 
-test "the relief bus takes nobody while the main bus has room" {
+test "the relief bus takes nobody while the night bus has room" {
   expect board(Load { main: 7, relief: 1 }, both_buses, 3)
     == Boarding { load: Load { main: 10, relief: 1 }, boarded: 3, left: 0 }
 }

@@ -39,7 +39,7 @@ spec fn Kind.is_called(self, name: Str) -> Bool {
 
 // The chance that a night is of this kind.
 pub fn Calendar.share(self, kind: Size) -> Fraction {
-  claim result.value() == Ratio { above: @kinds[kind].odds.value(), below: odds_total(@kinds) }
+  claim result.value() == Ratio { above: @kinds[kind].odds.value(), below: kind_odds_total(@kinds) }
 
   var total = Nat.zero()
   for other in @kinds { total = total.add(other.odds) }
@@ -52,7 +52,7 @@ pub fn Calendar.layout(self) -> read Route { @kinds[0].route }
 // Weights each kind's figure by that kind's share of all nights.
 pub spec fn Calendar.weighted(self, figures: [Ratio]) -> Ratio {
   opaque
-  by_odds(@kinds, figures).over(odds_total(@kinds))
+  by_odds(@kinds, figures).over(kind_odds_total(@kinds))
 }
 
 // This proves, for rule 7 of NOTES.md, that a route without night lines has its one kind's figures.
@@ -68,7 +68,7 @@ spec fn by_odds(kinds: [Kind], figures: [Ratio]) -> Ratio {
   by_odds(kinds[..last], figures).plus(figure.times(kinds[last].odds.value()))
 }
 
-pub spec fn odds_total(kinds: [Kind]) -> Int {
+pub spec fn kind_odds_total(kinds: [Kind]) -> Int {
   claim result >= kinds.size
 
   kinds.sum(kind => kind.odds.value())
@@ -132,7 +132,7 @@ pub fn Calendar.mix_tallies(self, tallies: [Tally]) -> Tally {
     invariant mixed.nights.value() == repeated(nights, repeats, at)
     invariant at == 0 or mixed.nights.value() > 0
     invariant every figure: Figure {
-      mixed.count(figure) == repeated(tops(averages(tallies, figure)), repeats, at)
+      mixed.count_value(figure) == repeated(tops(averages(tallies, figure)), repeats, at)
     }
 
     mixed.add(tally, repeats[at])

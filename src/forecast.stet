@@ -1,6 +1,6 @@
 // The forecast for one kind of night, from following the odds of every possible load along the
 // route. The two buses' loads are tracked together, since the relief bus fills up on just those
-// nights when the main bus does.
+// nights when the night bus does.
 part proofs/forecast
 
 import big { Nat }
@@ -12,7 +12,7 @@ import ./grid { Grid, row_total, rows_total }
 import ./meaning { Figure, Question, capacity_at, risk_question }
 import ./ratio { Ratio }
 import ./risk
-import ./route { Queue, Route, Stop, odds_total, people_total, ways }
+import ./route { Queue, Route, Stop, queue_odds_total, people_total, ways }
 import ./tally { Tally }
 
 pub data Forecast {
@@ -75,7 +75,7 @@ pub fn Buses.empty() -> Buses {
 
 // The tally's average number waiting is the average of the odds that the supervisor gave.
 pub spec fn counts_everyone(tally: Tally, stop: Stop) -> Bool {
-  tally.waiting.value() * odds_total(stop.queues)
+  tally.waiting.value() * queue_odds_total(stop.queues)
     == people_total(stop.queues) * tally.nights.value()
 }
 
@@ -94,7 +94,7 @@ pub fn Buses.call_at(edit self, stop: Stop, capacity: Load) -> Tally {
   spec arriving = self
   proof stop.has_odds()
   staying = alighting.odds_after(@loads, stop.rider)
-  @nights = @nights.mul(alighting.scale(staying.fullest, stop.rider)).mul(stop.total_odds())
+  @nights = @nights.mul(alighting.scale(staying.fullest, stop.rider)).mul(stop.sum_queue_odds())
   @loads = loads_after_boarding(staying, stop, capacity)
   tally = tally_loads(staying, stop.queues, capacity)
   prove tally.nights.value() == @nights.value()
@@ -137,10 +137,10 @@ pub spec fn share_of_answer(question: Question, at: Int, tally: Tally) -> Ratio 
 
 fn loads_after_boarding(staying: Grid, stop: Stop, capacity: Load) -> Grid {
   claim result.fullest.fits(capacity)
-  claim result.total() == staying.total() * odds_total(stop.queues)
+  claim result.total() == staying.total() * queue_odds_total(stop.queues)
   claim has_boarded_all(result, staying, stop.queues, capacity)
 
-  spec all_odds = odds_total(stop.queues)
+  spec all_odds = queue_odds_total(stop.queues)
   var leaving = Grid.zeros(stop.fullest_leaving(staying.fullest, capacity))
   prove every question: Question {
     every next in 0..=question.route.stops.size { weighed_on_arrival(leaving, question, next) == 0 }
@@ -158,7 +158,8 @@ fn loads_after_boarding(staying: Grid, stop: Stop, capacity: Load) -> Grid {
 
       spec before_load = leaving.total()
       for at, queue in stop.queues {
-        invariant leaving.total() == before_load + nights.value() * odds_total(stop.queues[..at])
+        invariant leaving.total()
+          == before_load + nights.value() * queue_odds_total(stop.queues[..at])
         invariant has_boarded(leaving, staying, stop.queues, capacity, main, relief, at)
 
         boarding = board(Load { main, relief }, capacity, queue.people)
@@ -204,7 +205,7 @@ fn tally_load(load: Load, queues: [Queue], capacity: Load) -> Tally {
   claim has_queues(result, queues, 1)
   claim result.is_within(capacity)
   claim every figure: Figure {
-    result.count(figure) == figure.over_queues(queues, capacity, load.main, load.relief)
+    result.count_value(figure) == figure.over_queues(queues, capacity, load.main, load.relief)
   }
 
   var tally = Tally.empty()
@@ -212,7 +213,8 @@ fn tally_load(load: Load, queues: [Queue], capacity: Load) -> Tally {
     invariant has_queues(tally, queues[..at], 1)
     invariant tally.is_within(capacity)
     invariant every figure: Figure {
-      tally.count(figure) == figure.over_queues(queues[..at], capacity, load.main, load.relief)
+      tally.count_value(figure)
+        == figure.over_queues(queues[..at], capacity, load.main, load.relief)
     }
 
     tally.add(Tally.of_one_night(queue.people, board(load, capacity, queue.people)), queue.odds)
@@ -223,7 +225,7 @@ fn tally_load(load: Load, queues: [Queue], capacity: Load) -> Tally {
 
 // The tally has counted all the queues, by their odds, this many times.
 spec fn has_queues(tally: Tally, queues: [Queue], times: Int) -> Bool {
-  tally.nights.value() == odds_total(queues) * times
+  tally.nights.value() == queue_odds_total(queues) * times
     and tally.waiting.value() == people_total(queues) * times
 }
 
@@ -242,7 +244,7 @@ pub spec fn total(tallies: [Tally], figure: Figure) -> Ratio {
 }
 
 // Returns a tally for each stop. `relief_start` is the index of the stop where the relief bus
-// joins, or none if the main bus runs alone.
+// joins, or none if the night bus runs alone.
 pub fn follow(route: Route, relief_start: Size?) -> List<Tally> {
   claim result.size == route.stops.size
   claim every at, tally in result { counts_everyone(tally, route.stops[at]) }
@@ -313,7 +315,7 @@ pub fn Totals.of(tallies: [Tally]) -> Totals {
 fn added_up(tallies: [Tally], figure: Figure) -> Fraction {
   claim result.value().same_as(total(tallies, figure))
 
-  averages = tallies.map(tally => tally.per_night(tally.counted(figure)))
+  averages = tallies.map(tally => tally.per_night(tally.count(figure)))
   prove averages.map(average => average.value()) == tallies.map(tally => tally.average(figure))
   fraction.sum(averages)
 }

@@ -1,7 +1,7 @@
 import ./model { SmallRoute }
 import ./helpers { plain_route }
 
-// The risk, and the averages waiting, boarding, left, on the main bus and on the relief bus.
+// The risk, and the averages waiting, boarding, left, on the night bus and on the relief bus.
 fn figures(tally: Tally) -> List<Text> {
   [
     tally.bad_nights,

@@ -4,7 +4,7 @@ part proofs/grid
 import big { Nat }
 import ./boarding { Load }
 
-// There's a row for each load of the relief bus, and in it a cell for each load of the main bus.
+// There's a row for each load of the relief bus, and in it a cell for each load of the night bus.
 pub data Grid { rows: List<List<Nat>>, fullest: Load }
   where rows.size == fullest.relief + 1 and every row in rows { row.size == fullest.main + 1 }
 

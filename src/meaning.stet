@@ -7,7 +7,7 @@ part proofs/meaning, proofs/quiet, proofs/whole_risk
 
 import ./boarding { Load, Outcome, one_by_one }
 import ./ratio { Ratio }
-import ./route { Queue, RiderOdds, Route, Stop, odds_total, ways }
+import ./route { Queue, RiderOdds, Route, Stop, queue_odds_total, ways }
 
 pub type Figure = someone_left | waiting | boarded | left | main_load | relief_load
 
@@ -72,7 +72,7 @@ pub spec fn Question.nights_from(self, at: Int) -> Int {
   stop = @route.stops.get(at) else return 1
   proof stop.has_odds()
   lots = ways(stop.rider, @route.capacity.main) * ways(stop.rider, @route.capacity.relief)
-  lots * odds_total(stop.queues) * @nights_from(at + 1)
+  lots * queue_odds_total(stop.queues) * @nights_from(at + 1)
 }
 
 // The figure added up over all those ways, if the buses reach the stop with these riders.

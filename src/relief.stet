@@ -2,8 +2,8 @@
 //
 // Following both buses from every start would take a pass of the route for each stop. Instead, one
 // pass from the last stop to the first finds how many will be stranded from each stop on, for every
-// load that the buses could arrive with. Weighing those by the odds of the main bus's load, when it
-// has run alone so far, gives the rest of the night for each start.
+// load that the buses could arrive with. Weighing those by the odds of the night bus's load, when
+// it has run alone so far, gives the rest of the night for each start.
 part proofs/relief
 
 import big { Nat }
@@ -286,7 +286,7 @@ fn Outlook.before(self, stop: Stop, fullest_arriving: Load, capacity: Load) -> O
   prove @is_before_boarding(stranded, stop.queues, capacity)
   arriving = Outlook {
     stranded: alighting.costs_before(stranded, stop.rider),
-    nights: @nights.mul(stop.total_odds()).mul(alighting.scale(fullest_arriving, stop.rider)),
+    nights: @nights.mul(stop.sum_queue_odds()).mul(alighting.scale(fullest_arriving, stop.rider)),
   }
 
   prove every question: Question {

@@ -10,7 +10,7 @@ import ./alighting
 import ./fraction { Fraction, nat }
 import ./grid { value_at }
 import ./meaning { Question, capacity_at, risk_question }
-import ./route { Queue, Route, Stop, odds_total, ways }
+import ./route { Queue, Route, Stop, queue_odds_total, ways }
 
 // `relief_start` is the index of the stop where the relief bus joins, or none if it doesn't.
 pub fn on_whole_route(route: Route, relief_start: Size?) -> Fraction {
@@ -64,7 +64,7 @@ fn Danger.before(self, stop: Stop, fullest_arriving: Int, room: Int) -> Danger {
   spec counts = on_boarding
   arriving = Danger {
     bad_nights: alighting.row_before(on_boarding, stop.rider),
-    nights: @nights.mul(stop.total_odds()).mul(stop.rider.total().pow(fullest_arriving)),
+    nights: @nights.mul(stop.sum_queue_odds()).mul(stop.rider.total().pow(fullest_arriving)),
   }
 
   prove arriving.comes_by_way_of(counts, self, stop, room)

@@ -22,8 +22,8 @@ pub fn Route.capacity_at(self, relief_start: Size?, at: Size) -> Load {
 pub data Stop { name: Text, rider: RiderOdds, queues: List<Queue> }
   where queues.size > 0 and queues.all(queue => not queue.odds.is_zero())
 
-pub fn Stop.total_odds(self) -> Nat {
-  claim result.value() == odds_total(@queues)
+pub fn Stop.sum_queue_odds(self) -> Nat {
+  claim result.value() == queue_odds_total(@queues)
 
   var total = Nat.zero()
   for queue in @queues { total = total.add(queue.odds) }
@@ -72,11 +72,11 @@ pub proof fn ways_multiply(rider: RiderOdds, some_riders: Int, others: Int) {
 // A number of people who may be waiting, and its odds against the stop's other queues.
 pub data Queue { people: Size, odds: Nat }
 
-pub spec fn odds_total(queues: [Queue]) -> Int { queues.sum(queue => queue.odds.value()) }
+pub spec fn queue_odds_total(queues: [Queue]) -> Int { queues.sum(queue => queue.odds.value()) }
 
-pub proof fn Stop.has_odds(self) { claim odds_total(@queues) > 0 }
+pub proof fn Stop.has_odds(self) { claim queue_odds_total(@queues) > 0 }
 
-// Dividing this by `odds_total` gives the expected number waiting.
+// Dividing this by `queue_odds_total` gives the expected number waiting.
 pub spec fn people_total(queues: [Queue]) -> Int {
   queues.sum(queue => queue.people * queue.odds.value())
 }

@@ -21,7 +21,8 @@ pub type Tally {
   claim @bad_nights.value() <= @nights.value()
   claim (@bad_nights.value() == 0) == (@left.value() == 0)
 
-pub spec fn Tally.count(self, figure: Figure) -> Int {
+// The number that `count` stands for. Like a Nat's or a Fraction's `value`, it's only for claims.
+pub spec fn Tally.count_value(self, figure: Figure) -> Int {
   match figure {
     :someone_left => @bad_nights.value()
     :waiting => @waiting.value()
@@ -34,7 +35,7 @@ pub spec fn Tally.count(self, figure: Figure) -> Int {
 
 // A tally of no nights has no average, and `forecast.follow` never returns one.
 pub spec fn Tally.average(self, figure: Figure) -> Ratio {
-  Ratio { above: @count(figure), below: max(@nights.value(), 1) }
+  Ratio { above: @count_value(figure), below: max(@nights.value(), 1) }
 }
 
 pub spec fn Tally.is_within(self, capacity: Load) -> Bool {
@@ -44,7 +45,7 @@ pub spec fn Tally.is_within(self, capacity: Load) -> Bool {
 
 pub fn Tally.empty() -> Tally {
   claim result.nights.value() == 0 and result.waiting.value() == 0
-  claim every figure: Figure { result.count(figure) == 0 }
+  claim every figure: Figure { result.count_value(figure) == 0 }
 
   Tally {}
 }
@@ -53,7 +54,7 @@ pub fn Tally.of_one_night(waiting: Size, boarding: Boarding) -> Tally {
   proved require boarding.boarded + boarding.left == waiting
   claim result.nights.value() == 1 and result.waiting.value() == waiting
   claim every figure: Figure {
-    result.count(figure) == figure.of_night(waiting, boarding.outcome())
+    result.count_value(figure) == figure.of_night(waiting, boarding.outcome())
   }
 
   Tally {
@@ -72,7 +73,8 @@ pub fn Tally.add(edit self, other: Tally, times: Nat) {
   claim @nights.value() == (old @nights).value() + other.nights.value() * times.value()
   claim @waiting.value() == (old @waiting).value() + other.waiting.value() * times.value()
   claim every figure: Figure {
-    @count(figure) == (old self).count(figure) + other.count(figure) * times.value()
+    @count_value(figure)
+      == (old self).count_value(figure) + other.count_value(figure) * times.value()
   }
 
   @nights = @nights.add(other.nights.mul(times))
@@ -84,8 +86,8 @@ pub fn Tally.add(edit self, other: Tally, times: Nat) {
   @relief_load = @relief_load.add(other.relief_load.mul(times))
 }
 
-pub fn Tally.counted(self, figure: Figure) -> read Nat {
-  claim result.value() == @count(figure)
+pub fn Tally.count(self, figure: Figure) -> read Nat {
+  claim result.value() == @count_value(figure)
 
   match figure {
     :someone_left => @bad_nights

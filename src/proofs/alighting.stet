@@ -224,7 +224,7 @@ pub proof fn nights_in_grid(question: Question, at: Int, fullest: Load) {
   claim question.nights_from(at)
     == spare_ways(stop.rider, fullest, capacity)
       * (ways(stop.rider, fullest.relief) * ways(stop.rider, fullest.main))
-      * route.odds_total(stop.queues) * question.nights_from(at + 1)
+      * route.queue_odds_total(stop.queues) * question.nights_from(at + 1)
 
   route.ways_multiply(stop.rider, capacity.main - fullest.main, fullest.main)
   route.ways_multiply(stop.rider, capacity.relief - fullest.relief, fullest.relief)
@@ -367,8 +367,8 @@ proof fn both_buses_carry_back(
   if not are_costs_on_boarding(costs, nights, question, at) { return }
 
   nights_in_grid(question, at, fullest)
-  all_nights =
-    nights * odds_total(stop.queues) * (ways(rider, fullest.relief) * ways(rider, fullest.main))
+  all_nights = nights * queue_odds_total(stop.queues)
+    * (ways(rider, fullest.relief) * ways(rider, fullest.main))
   prove every relief in 0..=fullest.relief {
     every main in 0..=fullest.main {
       question.nights_from(at) * arriving.cell(main, relief)

@@ -28,7 +28,7 @@ proof fn Calendar.pools_first(self, figures: [Ratio], repeats: [Nat], kinds: Int
 
   spec (first_odds, first_nights) = (@kinds[0].odds.value(), figures[0].below * repeats[0].value())
   claim repeated(bottoms(figures), repeats, kinds) * first_odds
-    == first_nights * odds_total(@kinds[..kinds])
+    == first_nights * kind_odds_total(@kinds[..kinds])
   claim by_odds(@kinds[..kinds], figures).same_as(Ratio {
     above: repeated(tops(figures), repeats, kinds) * first_odds,
     below: first_nights,
@@ -41,7 +41,8 @@ proof fn Calendar.pools_first(self, figures: [Ratio], repeats: [Nat], kinds: Int
   prove figures[last].below * repeats[last].value() * first_odds
     == first_nights * @kinds[last].odds.value()
   prove @kinds[..kinds][..last] == @kinds[..last]
-  prove odds_total(@kinds[..kinds]) == odds_total(@kinds[..last]) + @kinds[last].odds.value()
+  prove kind_odds_total(@kinds[..kinds])
+    == kind_odds_total(@kinds[..last]) + @kinds[last].odds.value()
   earlier = Ratio {
     above: repeated(tops(figures), repeats, last) * first_odds,
     below: first_nights,
@@ -75,8 +76,8 @@ proof fn Calendar.pools(self, figures: [Ratio], repeats: [Nat], pooled: Ratio) {
   sum = Ratio { above: pooled.above * @kinds[0].odds.value(), below: first_nights }
   ratio.same_through(
     pooled,
-    sum.over(odds_total(@kinds)),
-    by_odds(@kinds, figures).over(odds_total(@kinds)),
+    sum.over(kind_odds_total(@kinds)),
+    by_odds(@kinds, figures).over(kind_odds_total(@kinds)),
   )
 }
 

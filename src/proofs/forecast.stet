@@ -91,7 +91,7 @@ proof fn one_more_queue(
 
 spec fn has_tallied(tally: Tally, staying: Grid, queues: [Queue], capacity: Load) -> Bool {
   every figure: Figure {
-    tally.count(figure) == weighed_here(staying, figure, queues, capacity)
+    tally.count_value(figure) == weighed_here(staying, figure, queues, capacity)
   }
 }
 
@@ -104,7 +104,7 @@ spec fn has_tallied_up_to(
   relief: Int,
 ) -> Bool {
   every figure: Figure {
-    tally.count(figure)
+    tally.count_value(figure)
       == staying.weigh_up_to(main, relief, (m, r) => figure.over_queues(queues, capacity, m, r))
   }
 }
@@ -128,7 +128,7 @@ proof fn off_and_then_on(
   require has_boarded_all(leaving.loads, staying, stop.queues, capacity)
   require leaving.nights.value()
     == arriving.nights.value() * (ways(rider, fullest.relief) * ways(rider, fullest.main))
-      * odds_total(stop.queues)
+      * queue_odds_total(stop.queues)
   require tally.nights.value() == leaving.nights.value()
 
   claim is_step(question, at, stop, capacity, arriving, tally, leaving)
@@ -148,11 +148,18 @@ proof fn off_and_then_on(
   prove before.above
     == spare * staying.weigh((main, relief) => question.getting_on(at, main, relief))
   prove after.above == weighed_later(staying, question, at + 1, stop.queues, capacity)
-  prove tally.count(figure) == weighed_here(staying, figure, stop.queues, capacity)
-  prove before.above == spare * (question.times_counted(at) * tally.count(figure) + after.above)
+  prove tally.count_value(figure) == weighed_here(staying, figure, stop.queues, capacity)
+  prove before.above
+    == spare * (question.times_counted(at) * tally.count_value(figure) + after.above)
   prove after.below == tally.nights.value() * question.nights_from(at + 1)
   here = share_of_answer(question, at, tally)
-  ratio.split_in_two(before, spare, question.times_counted(at) * tally.count(figure), here, after)
+  ratio.split_in_two(
+    before,
+    spare,
+    question.times_counted(at) * tally.count_value(figure),
+    here,
+    after,
+  )
 }
 
 proof fn getting_on_in_parts(

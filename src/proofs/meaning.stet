@@ -71,7 +71,7 @@ proof fn Question.split_queues(
   }
 }
 
-// It makes no difference if a rider on the relief bus decides before those on the main bus.
+// It makes no difference if a rider on the relief bus decides before those on the night bus.
 pub proof fn Question.either_bus_first(
   self,
   at: Int,

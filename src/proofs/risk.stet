@@ -53,7 +53,8 @@ spec fn Danger.comes_by_way_of(
   leaving.is_before_boarding(on_boarding, stop.queues, room)
     and alighting.is_row_before(@bad_nights, on_boarding, stop.rider)
     and @nights.value()
-      == leaving.nights.value() * odds_total(stop.queues) * ways(stop.rider, on_boarding.size - 1)
+      == leaving.nights.value() * queue_odds_total(stop.queues)
+        * ways(stop.rider, on_boarding.size - 1)
 }
 
 // The question is the whole route's risk, and the buses have this much room at this stop.
@@ -211,7 +212,7 @@ proof fn one_load_back(
     question.on_arrival(at, main, relief),
     empty_places,
     spare,
-    ways(rider, riders) * odds_total(stop.queues),
+    ways(rider, riders) * queue_odds_total(stop.queues),
     question.nights_from(at + 1),
     count,
     leaving.nights.value(),

@@ -64,7 +64,8 @@ proof fn bounds_on_arrival(risks: Risks, at: Int, main: Int, relief: Int) {
 // How many equally likely ways the night could go, when these riders have yet to decide.
 spec fn Question.nights_deciding(self, at: Int, main: Int, relief: Int) -> Int {
   stop = @route.stops.get(at) else return 1
-  ways(stop.rider, main) * ways(stop.rider, relief) * odds_total(stop.queues) * @nights_from(at + 1)
+  ways(stop.rider, main) * ways(stop.rider, relief) * queue_odds_total(stop.queues)
+    * @nights_from(at + 1)
 }
 
 proof fn Question.one_more_deciding(self, at: Int, main: Int, relief: Int) {
@@ -150,7 +151,7 @@ proof fn bounds_with_any_of(risks: Risks, queues: [Queue], at: Int, main: Int, r
     one: risks.one.with_any_of(queues, at, main, relief),
     whole: risks.whole.with_any_of(queues, at, main, relief),
     sum: risks.sum.with_any_of(queues, at, main, relief),
-    nights: odds_total(queues) * risks.whole.nights_from(at + 1),
+    nights: queue_odds_total(queues) * risks.whole.nights_from(at + 1),
   })
 
   queue = queues.last() else return
@@ -160,5 +161,5 @@ proof fn bounds_with_any_of(risks: Risks, queues: [Queue], at: Int, main: Int, r
   bounds_on_arrival(risks, at + 1, outcome.main, outcome.relief)
   same_nights(risks.whole, risks.one, at + 1)
   same_nights(risks.whole, risks.sum, at + 1)
-  prove odds_total(queues) == odds_total(queues[..queues.size - 1]) + queue.odds.value()
+  prove queue_odds_total(queues) == queue_odds_total(queues[..queues.size - 1]) + queue.odds.value()
 }

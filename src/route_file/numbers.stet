@@ -25,9 +25,9 @@ fn parse_odds(text: Str) -> WrittenOdds? {
 // Chances that don't make a certainty are a slip, which scaling them would hide.
 fn wrong_total(written: [WrittenOdds]) -> Fraction? {
   claim (result is none) == odds_add_up(written)
-  claim if result is some(total) { total.value().same_as(written_total(written)) }
+  claim if result is some(total) { total.value().same_as(written_odds_total(written)) }
 
-  total = total_odds(written)
+  total = sum_written_odds(written)
   if written.any(odds => odds.is_chance) and total.compare(Fraction.whole(1)) != 0 {
     total
   } else {
@@ -35,8 +35,8 @@ fn wrong_total(written: [WrittenOdds]) -> Fraction? {
   }
 }
 
-fn total_odds(written: [WrittenOdds]) -> Fraction {
-  claim result.value().same_as(written_total(written))
+fn sum_written_odds(written: [WrittenOdds]) -> Fraction {
+  claim result.value().same_as(written_odds_total(written))
 
   numbers = written.map(odds => odds.number)
   prove numbers.map(number => number.value()) == written.map(odds => odds.number.value())
@@ -51,10 +51,10 @@ spec fn WrittenOdds.is_read_from(self, text: [u8]) -> Bool {
 
 // The odds come to exactly 1 if any of them is written as a chance.
 spec fn odds_add_up(written: [WrittenOdds]) -> Bool {
-  total = written_total(written)
+  total = written_odds_total(written)
   total.above == total.below or not written.any(odds => odds.is_chance)
 }
 
-spec fn written_total(written: [WrittenOdds]) -> Ratio {
+spec fn written_odds_total(written: [WrittenOdds]) -> Ratio {
   ratio.total(written.map(odds => odds.number.value()))
 }

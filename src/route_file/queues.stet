@@ -29,9 +29,9 @@ fn parse_queue(word: Str) -> WrittenQueue {
 }
 
 fn check_total(written: [WrittenOdds]) {
-  claim succeeds == (written_total(written).above != 0 and odds_add_up(written))
+  claim succeeds == (written_odds_total(written).above != 0 and odds_add_up(written))
 
-  if total_odds(written).is_zero() { fail Problem.no_queues }
+  if sum_written_odds(written).is_zero() { fail Problem.no_queues }
   if wrong_total(written) is some(total) { fail Problem.wrong_total(total) }
 }
 
@@ -55,7 +55,7 @@ spec fn are_queues_in(queues: [Queue], entry: [u8]) -> Bool {
   any written: List<WrittenQueue> {
     are_queue_words_read(written, entry.word_list())
       and odds_add_up(written.map(queue => queue.odds))
-      and written_total(written.map(queue => queue.odds)).above != 0
+      and written_odds_total(written.map(queue => queue.odds)).above != 0
       and are_queues_in_proportion(
         queues,
         written.filter(queue => queue.odds.number.value().above != 0),
