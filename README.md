@@ -1,17 +1,78 @@
 # Left at the Night Stop
 
-Finds the exact chance that a filling night bus leaves someone behind at each stop, and where a
-smaller relief bus should join the route.
+This command is for a supervisor who plans a night bus, where missing the last one can mean a long
+walk in the dark. You describe the route in a text file. The command tells you the exact chance that
+the bus leaves someone behind at each stop, how many people it leaves on average, and where a
+smaller relief bus should join the route to strand the fewest.
+
+The figures and the choice of stop are proved to be the ones from playing out every possible night
+on the route that you give. Putting them on the page is only tested.
+[The last section](#whats-proved-and-whats-tested) has the details.
+
+## A first example
+This is examples/club.route. The night bus has room for 10, and the relief bus for 4. At the depot,
+4 or 8 people are waiting. At the club, each rider has a 25% chance of getting off, and there are
+usually 2 people waiting, but sometimes 9.
+
+    capacity 10
+    relief 4
+    stop Depot | off 0   | waiting 4:50% 8:50%
+    stop Club  | off 25% | waiting 2:75% 9:25%
+
+Build the command and run it, from the top of this project:
 
     stet build
+    tmp/main examples/club.route
+
+It prints this:
+
+    The night bus alone, with room for 10
+
+    #  Stop           Risk  Waiting  Boarded   Left  On the bus
+    1  Depot            0%    6.000    6.000      0       6.000
+    2  Club         24.36%    3.750    2.875  0.875       7.375
+       Whole route  24.36%    9.750    8.875  0.875
+
+    Risk is the chance that someone is left. The rest are people on an average night.
+
+    The risk is highest at stop 2, Club: 24.36%.
+
+    Each start for a relief bus with room for 4
+
+    #  Joins at       Stranded  Above the best
+    1  Depot             0.143               0
+    2  Club              0.143               0  <- here
+       No relief bus     0.875           0.732
+
+    Both buses, with the relief bus from stop 2, Club
+
+    #  Stop          Risk  Waiting  Boarded   Left  On the bus  On relief
+    1  Depot           0%    6.000    6.000      0       6.000          0
+    2  Club         8.48%    3.750    3.607  0.143       7.375      0.732
+       Whole route  8.48%    9.750    9.607  0.143
+
+    The relief bus should join at stop 2, Club.
+    That cuts the average number stranded from 0.875 to 0.143.
+
+So the night bus alone leaves someone at the club on about one night in four. A relief bus that
+starts there cuts that to about one night in twelve.
+
+## Running it
+`stet build` writes the command to tmp/main. It calls itself `night-stop` in its help and its
+messages, so that's the name to give it if you copy it elsewhere.
+
+    tmp/main --help
     tmp/main examples/saturday.route
     tmp/main --exact examples/saturday.route    # fractions in lowest terms, with no rounding
     tmp/main examples/match_day.route           # a route with kinds of night
-    tmp/main --night Friday examples/match_day.route
+    tmp/main --night Friday examples/match_day.route       # just one of those kinds
     tmp/main --csv examples/match_day.route > stops.csv    # a table for a spreadsheet
 
+To read a route from standard input, name it as `-`.
+
 ## The route
-This is examples/saturday.route. To read a route from standard input, name it as `-`.
+A route gives the buses' capacities, and then a line for each stop, in order. This is
+examples/saturday.route.
 
     # The last bus on a Saturday
     capacity 40
@@ -86,6 +147,7 @@ These would give a believable but wrong answer. The message names the line, and 
   character still differs from `e` with an accent.
 
 ## The report
+This is the report on examples/saturday.route.
 
     The night bus alone, with room for 40
 
@@ -135,7 +197,7 @@ starts that tie exactly, the relief bus takes the last, which is the shortest ru
 alone never leaves anyone on any kind of night, the report says so, and places no relief bus.
 
 With kinds of night, those tables cover all nights together, and the relief bus has one start for
-them all. The report then ends with this table:
+them all. The report then ends with a table like this one, which is for examples/match_day.route.
 
     Each kind of night
 
@@ -174,26 +236,37 @@ with a line feed. This one is for examples/match_day.route.
 - The table covers all nights together, or just one kind with `--night`.
 - `--csv` with `--exact` is a wrong command line, since a spreadsheet takes fractions for dates.
 
-## Exit codes and speed
-The exit code is 1 for a mistake in the route, 2 for a wrong command line, a `--night` that isn't
-one of the route's kinds or a file that can't be read, and 3 if the report can't be written. It's
+## Exit codes
+The exit code is 1 for a mistake in the route. It's 2 for a wrong command line, a `--night` that
+isn't one of the route's kinds, or a file that can't be read. It's 3 if the report can't be written,
 141 if the report's reader closes the pipe, and 102 if memory runs out.
 
 `--csv` with `--exact`, or a second `--night`, is refused before the route is read. `--csv` or
 `--exact` may be given twice.
 
+## Speed
+Exact fractions get longer at every stop. On four cores, 30 stops with buses of 60 and 16 take a
+second, and 80 stops with buses of 100 and 40 take 35 seconds and 190 MB.
+
 Time and memory go by the capacity, or by the sum of each stop's longest queue if that's less,
 however many riders get off. If that's in the hundreds, a long route may take too long, or run out
 of memory.
 
-Exact fractions get longer at every stop. On four cores, 30 stops with buses of 60 and 16 take a
-second, and 80 stops with buses of 100 and 40 take 35 seconds and 190 MB. Each entry after
-`waiting` costs time, even a repeat, so a year of counts is much quicker as `3:120 4:245` than as
-365 numbers. Twelve kinds take about as long as twelve separate routes. If each kind's chances have
-an unrelated denominator, as 1/101 and 1/103 do, the fractions for all nights are twelve times as
-long. Then `--exact`, or a route of hundreds of stops, takes two or three times as long as that.
+**Long decimals after `off` are slow, so it's best to round chances that you paste from a
+spreadsheet.** A route of 40 stops with buses of 80 and 40 took 6 seconds with two places, as in
+`0.14`, and 53 seconds with fifteen.
+
+Each entry after `waiting` costs time, even a repeat, so a year of counts is much quicker as
+`3:120 4:245` than as 365 numbers.
+
+Twelve kinds take about as long as twelve separate routes. If each kind's chances have an unrelated
+denominator, as 1/101 and 1/103 do, the fractions for all nights are twelve times as long. Then
+`--exact`, or a route of hundreds of stops, takes two or three times as long as that.
 
 ## What's proved, and what's tested
+A rule that's proved holds for every route, while one that's tested has only been tried on many.
+`stet prove` checks the proofs, and `stet test --scripts` runs the tests.
+
 The proofs compare the program with playing out every possible night, one person at a time. At each
 stop, each rider gets off or stays on, and only then does the queue board. Within a kind of night,
 every queue and every rider's choice is independent. That's all written in src/meaning.stet, and
@@ -203,7 +276,7 @@ The rules below are proved for every run that finishes. They stop short of the p
 **putting the proved figures and stops into the report's tables and sentences is only tested,** and
 so is joining the `--csv` table's fields into lines.
 
-Proved about reading a route, if it's accepted:
+These rules are proved about any route that's accepted:
 - It has a stop for each `stop` line, in order, and the capacities that are written. If `relief` is
   left out, it's half the capacity, rounded down. Only comments and blank lines are skipped.
 - It has a kind for each `night` line, in order, with the name and odds that are written. The name
@@ -215,7 +288,7 @@ Proved about reading a route, if it's accepted:
 - A chance of getting off is refused if it's above 1, or is a bare whole number other than 0.
 - Chances of waiting, or of kinds of night, are refused if they don't add up to 1.
 
-Proved about the forecast, before any rounding:
+These are proved about the forecast, before any rounding:
 - Every risk and average, at each stop and for the whole route, is exactly the one from playing out
   every night. That holds with no relief bus, and with one that joins at any stop.
 - Every risk and average over all nights is exactly the kinds' own, weighted by their shares. On a
@@ -229,7 +302,7 @@ Proved about the forecast, before any rounding:
 - A stop's risk is never above 1. It's 0 if and only if the average number left there is 0.
 - The whole route's risk is never below any stop's, nor above their sum.
 
-Proved about the advice:
+These are proved about the advice:
 - If the night bus alone can leave someone, the stop with the highest risk is picked, or the first
   of any that tie. A relief bus is then placed, unless its capacity is 0.
 - The average stranded is exact for each stop where the relief bus could join. The chosen start
@@ -237,7 +310,7 @@ Proved about the advice:
   having no relief bus.
 - A kind's own start is chosen in the same way, on that kind alone.
 
-Proved about writing figures:
+These are proved about how figures are written:
 - The report writes a figure as an equal fraction, or as the nearest decimal with a half going up.
   But rounding never makes it zero or a certainty: it's written as `<0.001`, `<0.01%` or `>99.99%`
   instead.
@@ -248,24 +321,24 @@ Proved about writing figures:
 - That table's relief fields are empty if and only if the report would place no relief bus.
   Otherwise they're for the one start marked `here`, and no start strands fewer.
 
-Checked as the program runs, which would stop if a check failed:
+These are checked as the program runs, and it would stop if a check failed:
 - Reducing a fraction uses the library's greatest common divisor, which isn't proved, so the program
   checks that it divides both terms. The proofs about reading numbers, weighting the kinds and
   writing exact fractions rest on that check.
 - The average for the chosen start is worked out twice, from each end of the route, and the two have
   to agree exactly.
 
-Also only tested:
-- That a valid route is accepted, and that other mistakes are refused, such as an unusual line
-  break, a forgotten `|` or a repeated kind.
-- That a refusal names the right line and shows what to write.
-- Which characters are ignored when kinds' names are compared.
-- That `--exact`, `--csv` and `--night` give the output that they ask for, that a second `--night`
-  is refused, and the exit codes.
-- The stops' numbers and names as they're printed, and their quoting with `--csv`.
-- That `--csv` takes the same start as the report when several tie.
-- That a fraction is in its lowest terms.
-- That a forecast finishes, with no crash.
+The rest is only tested:
+- A valid route is accepted, and other mistakes are refused, such as an unusual line break, a
+  forgotten `|` or a repeated kind.
+- A refusal names the right line and shows what to write.
+- The right characters are ignored when kinds' names are compared.
+- `--exact`, `--csv` and `--night` give the output that they ask for, a second `--night` is refused,
+  and the exit codes are as above.
+- The stops' numbers and names are printed correctly, and quoted where `--csv` needs it.
+- `--csv` takes the same start as the report when several tie.
+- A fraction is in its lowest terms.
+- A forecast finishes, with no crash.
 
 The tests compare every row of the exact report and of the `--csv` table with a separate model that
 goes person by person. It reaches 8 stops, 12 places, 5 queues a stop and 3 kinds, with chances

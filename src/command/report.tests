@@ -2,6 +2,8 @@
 import server/scenarios
 import ../main { expect_output, match_day, near_the_extremes, run, saturday, two_stops }
 
+const club: Str = embed "../../examples/club.route"
+
 test "the report is the same from a file or from standard input" with scenarios {
   expected = """
     The night bus alone, with room for 2
@@ -34,6 +36,40 @@ test "the report is the same from a file or from standard input" with scenarios 
 
     """
   expect_output(each("night.route", "-"), two_stops, expected)
+}
+
+test "club.route gets the report that README.md begins with" with scenarios {
+  expected = """
+    The night bus alone, with room for 10
+
+    #  Stop           Risk  Waiting  Boarded   Left  On the bus
+    1  Depot            0%    6.000    6.000      0       6.000
+    2  Club         24.36%    3.750    2.875  0.875       7.375
+       Whole route  24.36%    9.750    8.875  0.875
+
+    Risk is the chance that someone is left. The rest are people on an average night.
+
+    The risk is highest at stop 2, Club: 24.36%.
+
+    Each start for a relief bus with room for 4
+
+    #  Joins at       Stranded  Above the best
+    1  Depot             0.143               0
+    2  Club              0.143               0  <- here
+       No relief bus     0.875           0.732
+
+    Both buses, with the relief bus from stop 2, Club
+
+    #  Stop          Risk  Waiting  Boarded   Left  On the bus  On relief
+    1  Depot           0%    6.000    6.000      0       6.000          0
+    2  Club         8.48%    3.750    3.607  0.143       7.375      0.732
+       Whole route  8.48%    9.750    9.607  0.143
+
+    The relief bus should join at stop 2, Club.
+    That cuts the average number stranded from 0.875 to 0.143.
+
+    """
+  expect_output("night.route", club, expected)
 }
 
 test "saturday.route gets the advice that README.md shows" with scenarios {
