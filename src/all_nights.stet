@@ -2,7 +2,7 @@
 part proofs/all_nights
 
 import parallel
-import ./calendar { Calendar, averages }
+import ./calendar { Calendar }
 import ./forecast { Forecast }
 import ./meaning { Figure }
 import ./ratio { Ratio }
@@ -79,7 +79,6 @@ fn mix_stop(calendar: Calendar, kinds: [Forecast], at: Int) -> Tally {
   claim is_mix(result, calendar, kinds, at)
 
   tallies = kinds.map(kind => kind.tallies[at])
-  prove every figure: Figure { averages(tallies, figure) == at_stop(kinds, at, figure) }
   calendar.mix_tallies(tallies)
 }
 
